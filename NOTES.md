@@ -1,0 +1,24 @@
+# Notes
+
+## Open questions
+SPEC.md leaves these open. Each has the answer that the program gives today.
+
+- **What happens when the labels and the dates disagree?** The changelog is refused, since either
+  guess could credit a release with a fix that it lacks. Only a release and the one that it builds
+  on are compared, because an old line is rightly patched after a newer one has come out.
+- **What about two releases of one line on the same day?** Only their numbers would say which
+  includes the other, so both need a time of day.
+- **What about pre-releases?** strverscmp puts `2.0-rc1` after `2.0`, so their dates disagree with
+  their labels and they're refused. `2.0-rc1` does come before `2.0.0`.
+- **Is a fix that was reverted on purpose still missing?** Yes, since an upgrade takes it away. The
+  report says where it was reverted, and the exit code is the same as for a forgotten one.
+
+## Rules that must always hold
+1. A higher version number alone never counts as having a fix. A release has one only if it, or a
+   release that it was built from, applied it.
+2. The fixes that I start with, plus those gained and minus those lost, are exactly the fixes that
+   I end up with.
+3. A reverted fix stays absent until it's applied again.
+4. When I ask what a release is missing, I hear of every upgrade to it that takes a fix away, and
+   of no other.
+5. No answer comes from a changelog whose dates contradict the order of its labels.
