@@ -1,0 +1,24 @@
+// These tests call the real C code.
+
+fn is_rising(labels: [Str]) -> Bool {
+  for i, left in labels {
+    for j, right in labels {
+      if is_lower(left, right) != (i < j) { return false }
+    }
+  }
+
+  true
+}
+
+test "numbers are compared by value" {
+  expect is_rising(["1.2", "1.2.1", "1.9", "1.10", "2.0", "10.0"])
+  expect is_rising(["1.99999999999999999999", "1.100000000000000000000"])
+}
+
+test "leading zeros are ordered as in glibc's manual" {
+  expect is_rising(["000", "00", "01", "010", "09", "0", "1", "9", "10"])
+}
+
+test "a suffix comes after the bare label, unlike in SemVer" {
+  expect is_rising(["2.0", "2.0-rc1", "2.0-rc2", "2.0-rc10", "2.0.0"])
+}
