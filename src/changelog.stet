@@ -1,0 +1,96 @@
+// Reads a changelog as it's written. Ordering and linking its releases is history.stet's job.
+import printf
+import ./stamp { Stamp }
+
+// A release line, such as 1.x. Its first release builds on the one that `branch_point` labels.
+pub data Line { name: Text, branch_point: Text?, line_number: Int }
+
+pub type Action = fix | revert
+pub data Change { action: Action, note: Text, line_number: Int }
+
+pub data Release {
+  label: Text,
+  stamp: Stamp,
+  line: Line,
+  changes: Map<Text, Change> = Map(),  // by the fix's id
+  line_number: Int,
+}
+
+// Why a changelog is refused. Here as elsewhere, `line_number` is a place in the file.
+pub data Mistake { line_number: Int, message: Text }
+
+// Returns the releases in the order of the file. No two have the same label.
+pub fn parse(text: Str) -> List<Release> {
+  var parser = Parser {}
+  for index, row in text.lines() {
+    parser.line_number = index + 1
+    parser.read_row(row.words().list())
+  }
+
+  parser.releases
+}
+
+type Parser {
+  line_number: Int = 0,
+  line: Line? = none,
+  line_names: Set<Text> = Set(),
+  labels: Set<Text> = Set(),
+  releases: List<Release> = [],
+}
+
+fn Parser.read_row(edit self, words: [Str]) {
+  match words {
+    [] => {}
+    [first, ..] if first.starts_with("#") => {}
+    ["line", name] => @start_line(name, none)
+    ["line", name, "from", label] => @start_line(name, @checked_name(label))
+    ["line", ..] => fail @mistake("expected `line NAME` or `line NAME from RELEASE`")
+    ["release", label, date] => @start_release(label, date)
+    ["release", ..] => fail @mistake("expected `release LABEL DATE`")
+    ["fix", id, ..] => @add_change(:fix, id, words[2..])
+    ["revert", id, ..] => @add_change(:revert, id, words[2..])
+    ["fix" | "revert"] => fail @mistake("expected a fix's id after `{words[0]}`")
+    else => fail @mistake("expected `line`, `release`, `fix` or `revert`")
+  }
+}
+
+fn Parser.start_line(edit self, name: Str, take branch_point: Text?) {
+  if not @line_names.add(name) { fail @mistake("there's already a line {name}") }
+  @line = Line { name: @checked_name(name), branch_point, line_number: @line_number }
+}
+
+fn Parser.start_release(edit self, label: Str, date: Str) {
+  if not @labels.add(label) { fail @mistake("there's already a release {label}") }
+  line = @line else fail @mistake("a release needs a `line` above it")
+  stamp =
+    Stamp.parse(date) else fail @mistake("{date} isn't a date like 2026-03-01 or 2026-03-01T14:30")
+  @releases.push(Release { label: @checked_name(label), stamp, line, line_number: @line_number })
+}
+
+fn Parser.add_change(edit self, action: Action, id: Str, note_words: [Str]) {
+  if @releases.is_empty() or @line != @releases[@releases.size - 1].line {
+    fail @mistake("a {action.name} needs a `release` above it, in the same line")
+  }
+
+  fix = @checked_name(id)
+  last = @releases.size - 1
+  if @releases[last].changes.has(fix) {
+    fail @mistake("{@releases[last].label} already mentions {fix}")
+  }
+
+  note = printf.replace_control_chars(note_words.join(" "))
+  @releases[last].changes[fix] = Change { action, note, line_number: @line_number }
+}
+
+// Names are printed as they are, and labels are passed to C, which would stop at a zero byte.
+fn Parser.checked_name(self, word: Str) -> Text {
+  if word.chars.any(char => char.is_unsafe_to_print()) {
+    fail @mistake("a name can't contain a control character")
+  }
+
+  word
+}
+
+fn Parser.mistake(self, take message: Text) -> Mistake {
+  Mistake { line_number: @line_number, message }
+}

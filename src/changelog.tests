@@ -1,0 +1,64 @@
+test "every kind of row is read" {
+  [first, second] = parse("""
+    # A comment.
+    line 1.x
+    release 1.0 2026-01-10
+      fix #12   Crash on\tempty input
+
+    line 2.x from 1.0
+    release 2.0 2026-03-01T14:30
+      revert #12
+    """)
+    else panic("there are two releases")
+
+  expect first.label == "1.0" and first.stamp == Stamp.parse("2026-01-10")
+  expect first.line == Line { name: "1.x", branch_point: none, line_number: 2 }
+  expect first.changes.get("#12")
+    == Change { action: :fix, note: "Crash on empty input", line_number: 4 }
+
+  expect second.label == "2.0" and second.stamp == Stamp.parse("2026-03-01T14:30")
+  expect second.line == Line { name: "2.x", branch_point: "1.0", line_number: 6 }
+  expect second.changes.get("#12") == Change { action: :revert, note: "", line_number: 8 }
+}
+
+const opening = "line a\nrelease 1.0 2026-01-10\n"
+
+test "a file saved on Windows reads the same" {
+  expect parse("\u{feff}line a\r\nrelease 1.0 2026-01-10\r\nfix A\r\n") == parse("{opening}fix A")
+}
+
+test "a note can't send escapes to the terminal" {
+  expect parse("{opening}fix A \u{1b}[2J")[0].changes.get("A")?.note == "\u{fffd}[2J"
+}
+
+fn refusal(text: Str) -> Text {
+  _ = parse(text) catch mistake { return "{mistake.line_number}: {mistake.message}" }
+  "accepted"
+}
+
+test "a malformed row is refused" {
+  expect refusal("{opening}fixed A") == "3: expected `line`, `release`, `fix` or `revert`"
+  expect refusal("line a of 1.0") == "1: expected `line NAME` or `line NAME from RELEASE`"
+  expect refusal("line a\nrelease 1.0") == "2: expected `release LABEL DATE`"
+  expect refusal("{opening}revert") == "3: expected a fix's id after `revert`"
+  expect refusal("line a\nrelease 1.0 2026-02-30")
+    == "2: 2026-02-30 isn't a date like 2026-03-01 or 2026-03-01T14:30"
+}
+
+test "a row that's out of place is refused" {
+  expect refusal("release 1.0 2026-01-10") == "1: a release needs a `line` above it"
+  expect refusal("fix A") == "1: a fix needs a `release` above it, in the same line"
+  expect refusal("{opening}line b\nrevert A")
+    == "4: a revert needs a `release` above it, in the same line"
+}
+
+test "nothing is named twice" {
+  expect refusal("{opening}line a") == "3: there's already a line a"
+  expect refusal("{opening}line b\nrelease 1.0 2026-02-01") == "4: there's already a release 1.0"
+  expect refusal("{opening}fix A\nrevert A") == "4: 1.0 already mentions A"
+}
+
+test "a name can't contain a control character" {
+  row = each("release 1\0 2026-02-01", "line b\u{1b}", "line b from 1\0", "fix A\u{202e}")
+  expect refusal("{opening}{row}") == "3: a name can't contain a control character"
+}
