@@ -1,0 +1,99 @@
+// Puts the releases in version order, and links each to its base: the release that it was built on.
+import ./changelog { Mistake, Release }
+import ./versions
+
+// A release is referred to by its position in `releases`, so a higher position is an upgrade.
+pub type History { pub readonly releases: List<Release>, pub readonly bases: List<Int?> }
+  claim @bases.size == @releases.size
+  claim every at in 0..@bases.size {
+    if @bases[at] is some(base) { 0 <= base < at }
+  }
+
+// A release's base is the one before it in its line. If there's none, it's the line's branch point.
+spec fn is_declared_base(releases: [Release], at: Int, base: Int?) -> Bool {
+  require 0 <= at < releases.size
+
+  line = releases[at].line
+  previous = releases[..at].find_last_where(other => other.line.name == line.name)
+  if previous is not none { return base == previous }
+  label = line.branch_point else return base is none
+  base is some(point) and 0 <= point < at and releases[point].label == label
+}
+
+// Within a line, the dates have to confirm the labels. A branch point is named outright, so there
+// they only mustn't contradict it.
+spec fn dates_agree(base: Release, release: Release) -> Bool {
+  if base.line.name == release.line.name {
+    base.stamp.is_before(release.stamp)
+  } else {
+    not release.stamp.is_before(base.stamp)
+  }
+}
+
+pub fn History.new(take releases: List<Release>) -> History {
+  claim if succeeds { is_permutation(result.releases, old releases) }
+  claim if succeeds {
+    every at in 0..result.releases.size {
+      is_declared_base(result.releases, at, result.bases[at])
+        and if result.bases[at] is some(base) {
+          dates_agree(result.releases[base], result.releases[at])
+        }
+    }
+  }
+
+  releases.sort_with((left, right) => versions.is_lower(left.label, right.label))
+  var bases = List<Int?>()
+  for at in 0..releases.size { bases.push(find_base(releases, at)) }
+  History { releases, bases }
+}
+
+pub fn History.find(self, label: Str) -> Int? {
+  @releases.find_where(release => release.label == label)
+}
+
+fn find_base(releases: [Release], at: Int) -> Int? {
+  require 0 <= at < releases.size
+  claim if succeeds { is_declared_base(releases, at, result) }
+  claim if succeeds and result is some(base) {
+    0 <= base < at and dates_agree(releases[base], releases[at])
+  }
+
+  release = releases[at]
+  line = release.line
+  if releases[..at].find_last_where(other => other.line.name == line.name) is some(previous) {
+    check_succession(releases[previous], release)
+    return previous
+  }
+
+  label = try line.branch_point
+  point = releases.find_where(other => other.label == label)
+    else fail bad_branch(release, label, "there's no such release")
+  if point >= at { fail bad_branch(release, label, "it isn't a lower version") }
+  if release.stamp.is_before(releases[point].stamp) {
+    fail bad_branch(release, label, "it came out later, on {releases[point].stamp}")
+  }
+
+  point
+}
+
+fn check_succession(previous: Release, release: Release) {
+  if previous.stamp.is_before(release.stamp) { return }
+
+  problem = if release.stamp.is_before(previous.stamp) {
+    "came out earlier ({release.stamp}, against {previous.stamp})"
+  } else {
+    "has the same date; give both a time that shows their order, like {release.stamp.date}T14:30"
+  }
+
+  fail Mistake {
+    line_number: release.line_number,
+    message: "{release.label} sorts after {previous.label} but {problem}",
+  }
+}
+
+fn bad_branch(first: Release, branch_point: Str, reason: Str) -> Mistake {
+  Mistake {
+    line_number: first.line.line_number,
+    message: "{first.label} can't branch from {branch_point}: {reason}",
+  }
+}

@@ -1,0 +1,63 @@
+// Lists the releases in order, each as LABEL<BASE, or says why they're refused.
+fn links(rows: [Str]) -> Text {
+  history = History.new(changelog.parse(rows.join("\n"))) catch mistake {
+    return "{mistake.line_number}: {mistake.message}"
+  }
+
+  var found = List<Text>()
+  for at, release in history.releases {
+    base = if history.bases[at] is some(index) { "<{history.releases[index].label}" } else { "" }
+    found.push("{release.label}{base}")
+  }
+
+  found.join(" ")
+}
+
+test "a line's releases are linked in version order, however they're listed" {
+  rows = ["line a", "release 1.10 2026-03-01", "release 1.2 2026-01-01", "release 1.9 2026-02-01"]
+  expect links(rows) == "1.2 1.9<1.2 1.10<1.9"
+}
+
+test "an old line may be patched later, and nothing newer builds on the patch" {
+  expect links([
+    "line old from 1.0",
+    "release 1.0.1 2026-06-01",
+    "line main",
+    "release 1.0 2026-01-01",
+    "release 1.1 2026-02-01",
+    "line rewrite",
+    "release 2.0 2026-03-01",
+  ]) == "1.0 1.0.1<1.0 1.1<1.0 2.0"
+}
+
+test "dates that contradict the labels are refused" {
+  expect links(["line a", "release 2.0-rc1 2026-01-01", "release 2.0 2026-02-01"])
+    == "2: 2.0-rc1 sorts after 2.0 but came out earlier (2026-01-01, against 2026-02-01)"
+}
+
+test "a line's releases of the same day need times" {
+  expect links(["line a", "release 2.0-rc1 2026-01-01", "release 2.0 2026-01-01"])
+    == "2: 2.0-rc1 sorts after 2.0 but has the same date; "
+      + "give both a time that shows their order, like 2026-01-01T14:30"
+  expect links(["line a", "release 1 2026-01-01T09:00", "release 2 2026-01-01T10:00"]) == "1 2<1"
+}
+
+fn branch(branch_point: Str, first_release: Str) -> Text {
+  links(["line a", "release 2 2026-02-01", "line b from {branch_point}", "release {first_release}"])
+}
+
+test "a line may start on the day of its branch point" {
+  expect branch("2", "3 2026-02-01") == "2 3<2"
+}
+
+test "a branch point has to exist, and come first by both label and date" {
+  expect branch("9", "3 2026-03-01") == "3: 3 can't branch from 9: there's no such release"
+  expect branch("2", "1 2026-03-01") == "3: 1 can't branch from 2: it isn't a lower version"
+  expect branch("2", "3 2026-01-01") == "3: 3 can't branch from 2: it came out later, on 2026-02-01"
+}
+
+test "lines can't branch in a circle" {
+  expect branch("3", "3 2026-03-01") == "3: 3 can't branch from 3: it isn't a lower version"
+  expect links(["line a from 2", "release 1 2026-01-01", "line b from 1", "release 2 2026-01-01"])
+    == "1: 1 can't branch from 2: it isn't a lower version"
+}
