@@ -47,6 +47,8 @@ pub fn History.new(take releases: List<Release>) -> History {
   History { releases, bases }
 }
 
+pub fn History.has_release(self, at: Int) -> Bool { 0 <= at < @releases.size }
+
 pub fn History.find(self, label: Str) -> Int? {
   @releases.find_where(release => release.label == label)
 }

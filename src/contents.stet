@@ -1,0 +1,121 @@
+// Works out which fixes a release contains.
+import ./changelog { Action, Mistake }
+import ./history { History }
+
+spec fn does(history: History, at: Int, action: Action, fix: Str) -> Bool {
+  0 <= at < history.releases.size
+    and history.releases[at].changes.get(fix) is some(change)
+    and change.action == action
+}
+
+// The definition that every answer is held to. A release has the fixes that it applies, and those
+// of its base that it doesn't revert.
+pub spec fn contains(history: History, at: Int, fix: Str) -> Bool {
+  decreases max(at, 0)
+
+  if not 0 <= at < history.releases.size { return false }
+  if history.releases[at].changes.get(fix) is some(change) { return change.action is :fix }
+  history.bases[at] is some(base) and contains(history, base, fix)
+}
+
+// Whether `at` is `ancestor`, or was built on it through any number of releases.
+spec fn descends(history: History, at: Int, ancestor: Int) -> Bool {
+  claim if result { 0 <= ancestor <= at }
+  decreases max(at, 0)
+
+  0 <= at < history.releases.size
+    and (at == ancestor or history.bases[at] is some(base) and descends(history, base, ancestor))
+}
+
+pub proof fn a_higher_version_is_no_proof(history: History, at: Int, fix: Str) {
+  require every other in 0..=at {
+    if descends(history, at, other) { not does(history, other, :fix, fix) }
+  }
+
+  claim not contains(history, at, fix)
+  decreases max(at, 0)
+
+  if 0 <= at < history.releases.size and history.bases[at] is some(base) {
+    a_higher_version_is_no_proof(history, base, fix)
+  }
+}
+
+pub proof fn a_reverted_fix_stays_absent(history: History, reverter: Int, at: Int, fix: Str) {
+  require does(history, reverter, :revert, fix), descends(history, at, reverter)
+  require every other in reverter + 1..=at {
+    if descends(history, at, other) { not does(history, other, :fix, fix) }
+  }
+
+  claim not contains(history, at, fix)
+  decreases max(at, 0)
+
+  if at != reverter and history.bases[at] is some(base) {
+    a_reverted_fix_stays_absent(history, reverter, base, fix)
+  }
+}
+
+// Returns a release's fixes, with the most recently applied first.
+pub fn fixes_in(history: History, at: Int) -> Set<Text> {
+  require history.has_release(at)
+  claim every fix: Text { result.has(fix) == contains(history, at, fix) }
+
+  // Going back from the release, the first mention of a fix settles it.
+  var present = Set<Text>(), reverted = Set<Text>()
+  var next: Int? = at
+  while next is some(current) {
+    invariant if next is some(rest) { history.has_release(rest) }
+    invariant every fix: Text {
+      contains(history, at, fix)
+        == (present.has(fix)
+          or not reverted.has(fix) and next is some(rest) and contains(history, rest, fix))
+    }
+
+    for fix, change in history.releases[current].changes {
+      match change.action {
+        :fix => if not reverted.has(fix) { present.add(fix) }
+        :revert => reverted.add(fix)
+      }
+    }
+
+    next = history.bases[current]
+  }
+
+  present
+}
+
+// Returns the nearest release that applies or reverts a fix, going back from `at` itself.
+pub fn last_mention(history: History, at: Int, fix: Str) -> Int? {
+  require history.has_release(at)
+  claim contains(history, at, fix) == (result is some(found) and does(history, found, :fix, fix))
+
+  var current = at
+  while not history.releases[current].changes.has(fix) {
+    invariant history.has_release(current)
+    invariant contains(history, current, fix) == contains(history, at, fix)
+
+    current = try history.bases[current]
+  }
+
+  current
+}
+
+// Refuses a revert that has nothing to undo. Its id is probably misspelled, and the fix that it
+// meant would go on being counted.
+pub fn check_reverts(history: History) {
+  for at, release in history.releases {
+    for fix, change in release.changes {
+      if change.action is :revert and not inherits(history, at, fix) {
+        fail Mistake {
+          line_number: change.line_number,
+          message: "{release.label} reverts {fix}, but wasn't built on a release that has it",
+        }
+      }
+    }
+  }
+}
+
+fn inherits(history: History, at: Int, fix: Str) -> Bool {
+  history.bases[at] is some(base)
+    and last_mention(history, base, fix) is some(found)
+    and history.releases[found].changes[fix].action is :fix
+}

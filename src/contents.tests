@@ -1,0 +1,34 @@
+import ./example
+
+fn fixes(label: Str) -> List<Text> { fixes_in(example.load(), example.at(label)).keys() }
+
+test "a line inherits what was fixed up to its branch point, and nothing later" {
+  expect fixes("1.11") == ["#31", "CVE-2026-1701", "#15", "#12"]
+  expect fixes("2.0") == ["#20", "#15", "#12"]
+}
+
+test "a reverted fix is only back where it's been applied again" {
+  expect fixes("2.1") == ["CVE-2026-1701", "#20", "#12"]
+  expect fixes("2.2") == ["#15", "#31", "CVE-2026-1701", "#20", "#12"]
+  expect fixes("3.0") == ["#40", "CVE-2026-1701", "#20", "#12"]
+}
+
+test "a fix may be reverted again once it's back" {
+  check_reverts(
+    History.new(
+      changelog.parse("{example.text()}line 4.x from 2.2\nrelease 4.0 2026-11-01\nrevert #15")
+    )
+  )
+}
+
+test "a fix that's unknown, on another line or already reverted can't be reverted" {
+  fix = each("#99", "#31", "#15")
+  text = "{example.text()}release 3.1 2026-11-01\nrevert {fix}"
+  check_reverts(History.new(changelog.parse(text))) catch mistake {
+    expect mistake.line_number == 27
+    expect mistake.message == "3.1 reverts {fix}, but wasn't built on a release that has it"
+    return
+  }
+
+  panic("the revert was accepted")
+}
