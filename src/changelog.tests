@@ -1,3 +1,6 @@
+import tasks
+import ./example
+
 test "every kind of row is read" {
   [first, second] = parse("""
     # A comment.
@@ -61,4 +64,14 @@ test "nothing is named twice" {
 test "a name can't contain a control character" {
   row = each("release 1\0 2026-02-01", "line b\u{1b}", "line b from 1\0", "fix A\u{202e}")
   expect refusal("{opening}{row}") == "3: a name can't contain a control character"
+}
+
+test "damaged input is read or refused, and never hangs" (position: u16, new_byte: u8?) {
+  var input = example.text().into_bytes()
+  index = Int(position) % input.size
+  if new_byte is some(byte) { input[index] = byte } else { input.truncate(index) }
+  _ = tasks.isolated(
+    limits: tasks.Limits { cpu: :total(1s), memory: 1 << 28 },
+    () => refusal(input.utf8_lossy()).size,
+  )
 }
