@@ -11,7 +11,8 @@ import ./report { Report }
 data Options { file: cli.File, command: Command }
 
 type Command =
-  | fixes(release: Text)  // list the fixes that a release has
+  | notes(from: Text, to: Text)  // show the fixes gained and lost between two releases
+  | fixes(release: Text)         // list the fixes that a release has
 
 Options is cli.Cli { file as "CHANGELOG", command as "COMMAND" }
 
@@ -35,6 +36,9 @@ fn run(options: Options) -> u8 {
   history = load(options.file.path())
   report = Report.new(history)
   match options.command {
+    :notes(from, to) => {
+      io.write_stdout(report.notes(find_release(history, from), find_release(history, to)))
+    }
     :fixes(label) => io.write_stdout(report.fixes(find_release(history, label)))
   }
 

@@ -29,17 +29,53 @@ test "fixes lists what a release has" with scenarios {
   })
 }
 
+test "notes shows what an upgrade gains and loses, and why" with scenarios {
+  with_tool(() => {
+    expect run_command("log notes 1.11 3.0") == printed("""
+      Upgrading from 1.11 to 3.0
+
+      Gains 2 fixes:
+        #40  Links are followed when packing
+        #20  Long names are cut short
+
+      Loses 2 fixes:
+        #31  Wrong times on unpacked files
+          never carried into 3.0
+        #15  Slow listing of large archives
+          reverted in 2.1: It skipped hidden files
+      """)
+  })
+}
+
+test "notes also goes backward, or nowhere" with scenarios {
+  with_tool(() => {
+    expect run_command("log notes 2.1 2.0") == printed("""
+      Downgrading from 2.1 to 2.0
+
+      Gains 1 fix:
+        #15  Slow listing of large archives
+
+      Loses 1 fix:
+        CVE-2026-1701  Unpacking can write outside the folder
+          never carried into 2.0
+      """)
+    expect run_command("log notes 2.1 2.1")
+      == printed("Upgrading from 2.1 to 2.1\n\nGains no fixes.\n\nLoses no fixes.")
+  })
+}
+
 test "a missing file or release is refused" with scenarios {
   with_tool(() => {
     expect run_command("x fixes 1.8") == refused("\"x\": no such file or folder")
     expect run_command("log fixes 1.7") == refused("the changelog has no release 1.7")
+    expect run_command("log notes 1.8 4") == refused("the changelog has no release 4")
     write_file("log", "# Nothing yet.\n")
     expect run_command("log fixes 1.8") == refused("the changelog has no releases")
   })
 }
 
 test "a mistake anywhere in the changelog stops every answer" with scenarios {
-  command = "fixes 1.8"
+  command = each("fixes 1.8", "notes 1.8 1.9")
   (rows, message) = each(
     ("oops", "26: expected `line`, `release`, `fix` or `revert`"),
     ("revert #31", "26: 3.0 reverts #31, but wasn't built on a release that has it"),

@@ -1,6 +1,7 @@
 // Words the commands' answers.
 import ./contents
 import ./history { History }
+import ./upgrade
 
 pub type Report { history: read History, descriptions: Map<Text, Text> }
 
@@ -26,10 +27,32 @@ pub fn Report.fixes(self, at: Int) -> Text {
   text
 }
 
+pub fn Report.notes(self, start: Int, destination: Int) -> Text {
+  difference = upgrade.between(@history, start, destination)
+  direction = if destination < start { "Downgrading" } else { "Upgrading" }
+  var text = "{direction} from {@label(start)} to {@label(destination)}\n"
+
+  text.add("\nGains {count_of_fixes(difference.gained.size)}\n")
+  for fix in difference.gained { text.add(@fix_row(fix)) }
+
+  text.add("\nLoses {count_of_fixes(difference.lost.size)}\n")
+  for fix in difference.lost { text.add(@fix_row(fix) + @why_absent_row(destination, fix)) }
+
+  text
+}
+
 fn Report.label(self, at: Int) -> Str { @history.releases[at].label }
 
 fn Report.fix_row(self, fix: Str) -> Text {
   if @descriptions.get(fix) is some(description) { "  {fix}  {description}\n" } else { "  {fix}\n" }
+}
+
+fn Report.why_absent_row(self, at: Int, fix: Str) -> Text {
+  reverter =
+    contents.last_mention(@history, at, fix) else return "    never carried into {@label(at)}\n"
+  note = @history.releases[reverter].changes[fix].note
+  reason = if note.is_empty() { "" } else { ": {note}" }
+  "    reverted in {@label(reverter)}{reason}\n"
 }
 
 // Ends a heading, with a colon if a list follows.
