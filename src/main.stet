@@ -5,19 +5,28 @@ import system
 import ./changelog { Mistake }
 import ./contents
 import ./history { History }
+import ./missing
 import ./report { Report }
 
 // Finds upgrades that would take away a fix.
 data Options { file: cli.File, command: Command }
 
 type Command =
+  | missing(Missing)             // list the fixes that upgrading would take away
   | notes(from: Text, to: Text)  // show the fixes gained and lost between two releases
   | fixes(release: Text)         // list the fixes that a release has
 
+data Missing {
+  releases: List<Text>,  // the releases to check; by default, the newest of each line
+  all: Bool,             // check every release
+} where not all or releases.is_empty(), "name releases or use --all, but not both"
+
+Missing is cli.Cli { releases as "RELEASE" }
 Options is cli.Cli { file as "CHANGELOG", command as "COMMAND" }
 
 type Refusal { message: Text }
 
+const exit_fixes_missing: u8 = 1
 const exit_trouble: u8 = 2
 
 fn load(path: Path) -> History {
@@ -31,11 +40,31 @@ fn find_release(history: History, label: Str) -> Int {
   history.find(label) else fail Refusal { message: "the changelog has no release {label}" }
 }
 
+fn destinations(history: History, options: Missing) -> List<Int> {
+  if options.all { return List.filled_by(history.releases.size, at => at) }
+  if options.releases.is_empty() { return missing.newest_of_each_line(history) }
+  options.releases.map(label => find_release(history, label))
+}
+
+// Returns whether any fix is missing.
+fn print_missing(history: History, report: Report, options: Missing) -> Bool {
+  var is_any_missing = false
+  for index, destination in destinations(history, options) {
+    lost = missing.fixes_missing_from(history, destination)
+    if not lost.is_empty() { is_any_missing = true }
+    gap = if index == 0 { "" } else { "\n" }
+    io.write_stdout(gap + report.missing(destination, lost))
+  }
+
+  is_any_missing
+}
+
 // Returns the exit code.
 fn run(options: Options) -> u8 {
   history = load(options.file.path())
   report = Report.new(history)
   match options.command {
+    :missing(which) => if print_missing(history, report, which) { return exit_fixes_missing }
     :notes(from, to) => {
       io.write_stdout(report.notes(find_release(history, from), find_release(history, to)))
     }

@@ -64,18 +64,83 @@ test "notes also goes backward, or nowhere" with scenarios {
   })
 }
 
+test "missing checks the newest release of each line" with scenarios {
+  with_tool(() => {
+    expect run_command("log missing") == printed(
+      """
+        1.11 is missing no fixes.
+
+        2.2 is missing no fixes.
+
+        3.0 is missing 2 fixes:
+          #15  Slow listing of large archives
+            reverted in 2.1: It skipped hidden files
+            lost by upgrading from 1.9 through 1.11 (line 1.x), 2.0, 2.2
+          #31  Wrong times on unpacked files
+            never carried into 3.0
+            lost by upgrading from 1.11, 2.2
+        """,
+      exit_code: 1,
+    )
+  })
+}
+
+test "carrying the fixes forward clears the report, but not the older releases" with scenarios {
+  with_tool(() => {
+    write_file("log", example.text() + "release 3.1 2026-11-01\nfix #15\nfix #31")
+    expect run_command("log missing").exit_code == 0
+    expect run_command("log missing 3.1") == printed("3.1 is missing no fixes.")
+    expect run_command("log missing 3.0 3.1").exit_code == 1
+    expect run_command("log missing --all")
+      == run_command("log missing 1.8 1.9 1.10 1.11 2.0 2.1 2.2 3.0 3.1")
+    expect run_command("log missing --all 3.1").exit_code == 2
+  })
+}
+
+test "a run of releases stops at a revert, and skips other lines" with scenarios {
+  with_tool(() => {
+    write_file(
+      "log",
+      """
+        line main
+        release 1 2026-01-01
+          fix A
+        release 2 2026-01-02
+        release 3 2026-01-03
+          revert A
+        release 4 2026-01-04
+          fix A
+        release 5 2026-01-05
+          revert A
+        line old from 1
+        release 1.1 2026-02-01
+        """,
+    )
+    expect run_command("log missing 5") == printed(
+      """
+        5 is missing 1 fix:
+          A
+            reverted in 5
+            lost by upgrading from 1 through 2 (line main), 1.1, 4
+        """,
+      exit_code: 1,
+    )
+  })
+}
+
 test "a missing file or release is refused" with scenarios {
   with_tool(() => {
     expect run_command("x fixes 1.8") == refused("\"x\": no such file or folder")
     expect run_command("log fixes 1.7") == refused("the changelog has no release 1.7")
     expect run_command("log notes 1.8 4") == refused("the changelog has no release 4")
+    expect run_command("log missing 3.0 4") == refused("the changelog has no release 4")
     write_file("log", "# Nothing yet.\n")
     expect run_command("log fixes 1.8") == refused("the changelog has no releases")
   })
 }
 
 test "a mistake anywhere in the changelog stops every answer" with scenarios {
-  command = each("fixes 1.8", "notes 1.8 1.9")
+  command = each("fixes 1.8", "notes 1.8 1.9", "missing")
   (rows, message) = each(
     ("oops", "26: expected `line`, `release`, `fix` or `revert`"),
     ("revert #31", "26: 3.0 reverts #31, but wasn't built on a release that has it"),

@@ -41,6 +41,43 @@ pub fn Report.notes(self, start: Int, destination: Int) -> Text {
   text
 }
 
+// `lost` is what `missing.fixes_missing_from` found.
+pub fn Report.missing(self, destination: Int, lost: Map<Text, List<Bool>>) -> Text {
+  var text = "{@label(destination)} is missing {count_of_fixes(lost.size)}\n"
+  for fix, holders in lost {
+    text.add(@fix_row(fix) + @why_absent_row(destination, fix))
+    text.add("    lost by upgrading from {@list_releases(holders)}\n")
+  }
+
+  text
+}
+
+// Consecutive releases of one line.
+data Run { first: Int, last: Int }
+
+// Names the chosen releases, with each run shortened to its ends.
+fn Report.list_releases(self, chosen: [Bool]) -> Text {
+  var runs = List<Run>(), latest_run_of_line = Map<Text, Int>()
+  for at, is_chosen in chosen {
+    if not is_chosen { continue }
+    line = @line_name(at)
+    if latest_run_of_line.get(line) is some(index) and runs[index].last == @history.bases[at] {
+      runs[index].last = at
+    } else {
+      latest_run_of_line[line] = runs.size
+      runs.push(Run { first: at, last: at })
+    }
+  }
+
+  runs.map(run => @run_text(run)).join(", ")
+}
+
+fn Report.run_text(self, run: Run) -> Text {
+  if run.first == run.last { return @label(run.first) }
+  "{@label(run.first)} through {@label(run.last)} (line {@line_name(run.first)})"
+}
+
+fn Report.line_name(self, at: Int) -> Str { @history.releases[at].line.name }
 fn Report.label(self, at: Int) -> Str { @history.releases[at].label }
 
 fn Report.fix_row(self, fix: Str) -> Text {

@@ -1,0 +1,82 @@
+// Finds the upgrades that take a fix away.
+import ./contents { contains }
+import ./history { History }
+
+// Returns each fix that `destination` lacks and a lower release has. Its value says, for each lower
+// release, whether that one has it.
+pub fn fixes_missing_from(history: History, destination: Int) -> Map<Text, List<Bool>> {
+  require history.has_release(destination)
+
+  // No loss goes unreported.
+  claim every fix: Text {
+    every start in 0..destination {
+      if contains(history, start, fix) and not contains(history, destination, fix) {
+        result.has(fix)
+      }
+    }
+  }
+
+  // Each report is true, and names exactly the releases that would lose the fix.
+  claim every fix, holders in result {
+    not contains(history, destination, fix)
+      and holders.has(true)
+      and holders.size == destination
+      and every start in 0..destination { holders[start] == contains(history, start, fix) }
+  }
+
+  present = contents.fixes_in(history, destination)
+  var missing = Map<Text, List<Bool>>()
+  for fix in applied_below(history, destination) {
+    if not present.has(fix) { missing[fix] = holders_below(history, destination, fix) }
+  }
+
+  missing
+}
+
+// Returns the last release of each line, which is where its users will upgrade to.
+pub fn newest_of_each_line(history: History) -> List<Int> {
+  var newest = Map<Text, Int>()
+  for at, release in history.releases { newest[release.line.name] = at }
+  newest.values().sorted()
+}
+
+fn applied_below(history: History, end: Int) -> Set<Text> {
+  require history.has_release(end)
+
+  claim every fix: Text {
+    result.has(fix) == any at in 0..end { contains(history, at, fix) }
+  }
+
+  var applied = Set<Text>()
+  for at in 0..end {
+    invariant every fix: Text {
+      applied.has(fix) == any done in 0..at { contains(history, done, fix) }
+    }
+
+    for fix, change in history.releases[at].changes {
+      if change.action is :fix { applied.add(fix) }
+    }
+  }
+
+  applied
+}
+
+// One pass is enough, since a base comes before whatever is built on it.
+fn holders_below(history: History, end: Int, fix: Str) -> List<Bool> {
+  require history.has_release(end)
+
+  claim result.size == end and every at in 0..end { result[at] == contains(history, at, fix) }
+
+  var holders = List<Bool>()
+  for at in 0..end {
+    has_fix = if history.releases[at].changes.get(fix) is some(change) {
+      change.action is :fix
+    } else {
+      history.bases[at] is some(base) and holders[base]
+    }
+
+    holders.push(has_fix)
+  }
+
+  holders
+}
