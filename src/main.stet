@@ -28,6 +28,7 @@ type Refusal { message: Text }
 
 const exit_fixes_missing: u8 = 1
 const exit_trouble: u8 = 2
+const exit_closed_pipe: u8 = 141  // What a shell reports for SIGPIPE, as after `| head`.
 
 fn load(path: Path) -> History {
   history = History.new(changelog.parse(io.read_text(path)))
@@ -80,6 +81,7 @@ fn main() -> u8 {
     message = match failure {
       Mistake(mistake) => "{options.file}:{mistake.line_number}: {mistake.message}"
       Refusal(refusal) => refusal.message
+      io.Error(error) if error.reason is :closed => return exit_closed_pipe
       io.Error(error) => "{error}"
     }
 

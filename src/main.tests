@@ -1,5 +1,5 @@
 // These tests run the real main on a simulated machine.
-import server/scenarios { CommandResult, run_command, write_file }
+import server/scenarios { CommandResult, run_command, start_command, write_file }
 import ./example
 
 fn with_tool(scene: fn()) {
@@ -152,5 +152,13 @@ test "a mistake anywhere in the changelog stops every answer" with scenarios {
   with_tool(() => {
     write_file("log", example.text() + rows)
     expect run_command("log {command}") == refused("log:{message}")
+  })
+}
+
+test "a reader that goes away ends the tool with 141" with scenarios {
+  with_tool(() => {
+    process = start_command("log missing")
+    process.close_output()
+    expect process.wait_for_exit(1m) == 141
   })
 }
