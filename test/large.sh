@@ -1,0 +1,26 @@
+#!/bin/sh
+# Runs each command of the built program, $PROGRAM, on 20,000 releases with a fix in each.
+set -eu
+
+# Each line branches from the last release but one of the line before, and so misses one more fix.
+awk 'BEGIN {
+  for (line = 1; line <= 10; line++) {
+    printf "line %d.x%s\n", line, (line > 1 ? " from " (line - 1) ".1999" : "")
+    for (n = 2000; n >= 1; n--) {
+      printf "release %d.%d %d-01-01T00:%02d:%02d\n", line, n, 2000 + line, n / 60, n % 60
+      printf "  fix F%d-%d\n", line, n
+    }
+  }
+}' > log
+
+"$PROGRAM" log fixes 10.2000 > out
+grep -qx '10.2000 has 19,991 fixes:' out
+
+"$PROGRAM" log notes 1.2000 10.2000 > out
+grep -qx 'Gains 17,992 fixes:' out
+grep -qx 'Loses 1 fix:' out
+
+code=0
+"$PROGRAM" log missing > out || code=$?
+[ "$code" = 1 ]
+grep -qx '10.2000 is missing 9 fixes:' out
