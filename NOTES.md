@@ -22,3 +22,14 @@ SPEC.md leaves these open. Each has the answer that the program gives today.
 4. When I ask what a release is missing, I hear of every upgrade to it that takes a fix away, and
    of no other.
 5. No answer comes from a changelog whose dates contradict the order of its labels.
+
+## Other rules
+- Only the first mistake that's found in a changelog is reported, with its line number.
+- A changelog with no releases is refused. A line with no releases yet is ignored.
+- Labels, line names and ids are compared exactly, including case, and can't have control characters.
+- No label or line name may be declared twice, and a release may mention each fix only once.
+- Reverting a fix that the release doesn't inherit is refused. Applying one that it does is allowed.
+- A fix is shown with the description from the lowest release that gives one.
+- Control characters in a description or a reason are shown as U+FFFD.
+- Times have no zone, and dates in the future are allowed.
+- A closed output pipe ends the program quietly, with exit code 141.
