@@ -90,7 +90,6 @@ pub fn last_mention(history: History, at: Int, fix: Str) -> Int? {
 
   var current = at
   while not history.releases[current].changes.has(fix) {
-    invariant history.has_release(current)
     invariant contains(history, current, fix) == contains(history, at, fix)
 
     current = try history.bases[current]
