@@ -8,6 +8,10 @@ spec fn does(history: History, at: Int, action: Action, fix: Str) -> Bool {
     and change.action == action
 }
 
+spec fn mentions(history: History, at: Int, fix: Str) -> Bool {
+  does(history, at, :fix, fix) or does(history, at, :revert, fix)
+}
+
 // The definition that every answer is held to. A release has the fixes that it applies, and those
 // of its base that it doesn't revert.
 pub spec fn contains(history: History, at: Int, fix: Str) -> Bool {
@@ -88,9 +92,38 @@ pub fn last_mention(history: History, at: Int, fix: Str) -> Int? {
   require history.has_release(at)
   claim contains(history, at, fix) == (result is some(found) and does(history, found, :fix, fix))
 
+  // What's found is in the release's own past, and nothing there mentions the fix after it.
+  claim if result is some(found) {
+    descends(history, at, found) and mentions(history, found, fix)
+  }
+
+  claim every other in 0..=at {
+    if descends(history, at, other) and mentions(history, other, fix) {
+      result is some(found) and descends(history, found, other)
+    }
+  }
+
+  // Nobody is told that a fix was never carried into a release whose past had it.
+  claim if result is none {
+    every other in 0..=at {
+      if descends(history, at, other) { not contains(history, other, fix) }
+    }
+  }
+
   var current = at
   while not history.releases[current].changes.has(fix) {
     invariant contains(history, current, fix) == contains(history, at, fix)
+    invariant descends(history, at, current)
+    invariant every other in 0..=current {
+      descends(history, at, other) == descends(history, current, other)
+    }
+
+    invariant every other in current + 1..=at {
+      if descends(history, at, other) {
+        not mentions(history, other, fix)
+          and contains(history, other, fix) == contains(history, at, fix)
+      }
+    }
 
     current = try history.bases[current]
   }

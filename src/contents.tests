@@ -13,6 +13,15 @@ test "a reverted fix is only back where it's been applied again" {
   expect fixes("3.0") == ["#40", "CVE-2026-1701", "#20", "#12"]
 }
 
+test "the last mention of a fix is the nearest in the release's own past" {
+  history = example.load()
+  expect last_mention(history, example.at("2.1"), "#15") == example.at("2.1")
+
+  // 2.2 is lower than 3.0 and mentions both fixes, but 3.0 wasn't built on it.
+  expect last_mention(history, example.at("3.0"), "#15") == example.at("2.1")
+  expect last_mention(history, example.at("3.0"), "#31") is none
+}
+
 test "a fix may be reverted again once it's back" {
   check_reverts(
     History.new(
