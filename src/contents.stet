@@ -131,9 +131,23 @@ pub fn last_mention(history: History, at: Int, fix: Str) -> Int? {
   current
 }
 
+// A revert is idle if it has nothing to undo.
+spec fn is_idle_revert(history: History, at: Int, fix: Str) -> Bool {
+  does(history, at, :revert, fix)
+    and not (history.bases[at] is some(base) and contains(history, base, fix))
+}
+
+pub spec fn has_idle_revert(history: History) -> Bool {
+  any at in 0..history.releases.size {
+    any fix: Text { is_idle_revert(history, at, fix) }
+  }
+}
+
 // Refuses a revert that has nothing to undo. Its id is probably misspelled, and the fix that it
 // meant would go on being counted.
 pub fn check_reverts(history: History) {
+  claim fails == has_idle_revert(history)
+
   for at, release in history.releases {
     for fix, change in release.changes {
       if change.action is :revert and not inherits(history, at, fix) {
@@ -147,6 +161,9 @@ pub fn check_reverts(history: History) {
 }
 
 fn inherits(history: History, at: Int, fix: Str) -> Bool {
+  require history.has_release(at)
+  claim result == (history.bases[at] is some(base) and contains(history, base, fix))
+
   history.bases[at] is some(base)
     and last_mention(history, base, fix) is some(found)
     and history.releases[found].changes[fix].action is :fix

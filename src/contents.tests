@@ -41,3 +41,8 @@ test "a fix that's unknown, on another line or already reverted can't be reverte
 
   panic("the revert was accepted")
 }
+
+test "a release that inherits nothing has nothing to revert" {
+  text = "{example.text()}line rewrite\nrelease 4.0 2026-11-01\nrevert #12"
+  expect check_reverts(History.new(changelog.parse(text))) fails Mistake { line_number: 28, .. }
+}
