@@ -33,10 +33,40 @@ pub fn fixes_missing_from(history: History, destination: Int) -> Map<Text, List<
   missing
 }
 
+// Whether no higher release is on the same line.
+pub spec fn is_newest(history: History, at: Int) -> Bool {
+  0 <= at < history.releases.size and every higher in at + 1..history.releases.size {
+    history.releases[higher].line.name != history.releases[at].line.name
+  }
+}
+
 // Returns the last release of each line, which is where its users will upgrade to.
 pub fn newest_of_each_line(history: History) -> List<Int> {
+  claim every at in result { is_newest(history, at) }
+  claim every at in 0..history.releases.size {
+    if is_newest(history, at) { result.has(at) }
+  }
+
+  claim every index in 1..result.size { result[index - 1] < result[index] }
+
+  // No line goes unchecked.
+  claim every release in history.releases {
+    any at in result { history.releases[at].line.name == release.line.name }
+  }
+
   var newest = Map<Text, Int>()
-  for at, release in history.releases { newest[release.line.name] = at }
+  for at, release in history.releases {
+    invariant every done in 0..at {
+      newest.get(history.releases[done].line.name) is some(last) and done <= last
+    }
+
+    invariant every line, last in newest {
+      0 <= last < at and history.releases[last].line.name == line
+    }
+
+    newest[release.line.name] = at
+  }
+
   newest.values().sorted()
 }
 

@@ -1,0 +1,14 @@
+import ./changelog
+
+test "the newest releases come in version order, even if their lines began in another" {
+  history = History.new(changelog.parse("""
+    line main
+    release 1.0 2026-01-01
+    release 1.1 2026-02-01
+    line old from 1.0
+    release 1.0.1 2026-03-01
+    release 1.0.2 2026-04-01
+    line planned from 1.1
+    """))
+  expect newest_of_each_line(history).map(at => history.releases[at].label) == ["1.0.2", "1.1"]
+}
