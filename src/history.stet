@@ -1,6 +1,6 @@
 // Puts the releases in version order, and links each to its base: the release that it was built on.
 import ./changelog { Mistake, Release }
-import ./versions
+import ./versions { Ranking, Versions }
 
 // A release is referred to by its position in `releases`, so a higher position is an upgrade.
 pub type History { pub readonly releases: List<Release>, pub readonly bases: List<Int?> }
@@ -30,8 +30,21 @@ spec fn dates_agree(base: Release, release: Release) -> Bool {
   }
 }
 
+spec fn is_in_order(releases: [Release], ranking: Ranking) -> Bool {
+  every high in 0..releases.size {
+    every low in 0..high {
+      ranking.rank(releases[low].label) < ranking.rank(releases[high].label)
+    }
+  }
+}
+
+// No two of the releases may have the same label.
 pub fn History.new(take releases: List<Release>) -> History {
   claim if succeeds { is_permutation(result.releases, old releases) }
+  claim every ranking: Ranking {
+    if succeeds and versions.answers_fit(ranking) { is_in_order(result.releases, ranking) }
+  }
+
   claim if succeeds {
     every at in 0..result.releases.size {
       is_declared_base(result.releases, at, result.bases[at])
@@ -41,7 +54,7 @@ pub fn History.new(take releases: List<Release>) -> History {
     }
   }
 
-  releases.sort_with((left, right) => versions.is_lower(left.label, right.label))
+  sort_by_label(edit releases)
   var bases = List<Int?>()
   for at in 0..releases.size { bases.push(find_base(releases, at)) }
   History { releases, bases }
@@ -51,6 +64,20 @@ pub fn History.has_release(self, at: Int) -> Bool { 0 <= at < @releases.size }
 
 pub fn History.find(self, label: Str) -> Int? {
   @releases.find_where(release => release.label == label)
+}
+
+fn sort_by_label(edit releases: List<Release>) {
+  claim is_permutation(releases, old releases)
+  claim every ranking: Ranking {
+    if versions.answers_fit(ranking) { is_in_order(releases, ranking) }
+  }
+
+  releases.sort_with((left, right) => versions.is_lower(left.label, right.label))
+
+  // A proof can't follow a sort whose comparison is in C, so have C confirm the result.
+  if not Versions.are_sorted(releases.map(release => release.label)) {
+    panic("the labels are all different, and strverscmp gives them one order")
+  }
 }
 
 fn find_base(releases: [Release], at: Int) -> Int? {
