@@ -19,8 +19,14 @@ pub data Release {
 // Why a changelog is refused. Here as elsewhere, `line_number` is a place in the file.
 pub data Mistake { line_number: Int, message: Text }
 
-// Returns the releases in the order of the file. No two have the same label.
+// Returns the releases in the order of the file.
 pub fn parse(text: Str) -> List<Release> {
+  // Sorting the labels through C would panic if either of these were false.
+  claim if succeeds { result.all_distinct(release => release.label) }
+  claim if succeeds {
+    every release in result { not release.label.has(0) }
+  }
+
   var parser = Parser {}
   for index, row in text.lines() {
     parser.line_number = index + 1
@@ -37,6 +43,8 @@ type Parser {
   labels: Set<Text> = Set(),
   releases: List<Release> = [],
 }
+  claim @releases.all_distinct(release => release.label)
+  claim every release in @releases { @labels.has(release.label) and not release.label.has(0) }
 
 fn Parser.read_row(edit self, words: [Str]) {
   match words {
@@ -84,6 +92,8 @@ fn Parser.add_change(edit self, action: Action, id: Str, note_words: [Str]) {
 
 // Names are printed as they are, and labels are passed to C, which would stop at a zero byte.
 fn Parser.checked_name(self, word: Str) -> Text {
+  claim if succeeds { result == word and not word.has(0) }
+
   if word.chars.any(char => char.is_unsafe_to_print()) {
     fail @mistake("a name can't contain a control character")
   }
