@@ -8,16 +8,16 @@ pub type History { pub readonly releases: List<Release>, pub readonly bases: Lis
   claim every at in 0..@bases.size {
     if @bases[at] is some(base) { 0 <= base < at }
   }
+  claim every at in 0..@bases.size { @bases[at] == declared_base(@releases, at) }
+  claim is_sound(@releases)
 
 // A release's base is the one before it in its line. If there's none, it's the line's branch point.
-spec fn is_declared_base(releases: [Release], at: Int, base: Int?) -> Bool {
-  require 0 <= at < releases.size
+spec fn declared_base(releases: [Release], at: Int) -> Int? {
+  claim if result is some(base) { 0 <= base < at }
 
-  line = releases[at].line
-  previous = releases[..at].find_last_where(other => other.line.name == line.name)
-  if previous is not none { return base == previous }
-  label = line.branch_point else return base is none
-  base is some(point) and 0 <= point < at and releases[point].label == label
+  line = (try releases.get(at)).line
+  releases[..at].find_last_where(other => other.line.name == line.name)
+    else releases[..at].find_where(other => other.label == line.branch_point)
 }
 
 // Within a line, the dates have to confirm the labels. A branch point is named outright, so there
@@ -28,6 +28,18 @@ spec fn dates_agree(base: Release, release: Release) -> Bool {
   } else {
     not release.stamp.is_before(base.stamp)
   }
+}
+
+// A release has a base if its line names a branch point, and its date agrees with its base's.
+spec fn is_sound_at(releases: [Release], at: Int) -> Bool {
+  require 0 <= at < releases.size
+
+  base = declared_base(releases, at) else return releases[at].line.branch_point is none
+  dates_agree(releases[base], releases[at])
+}
+
+spec fn is_sound(releases: [Release]) -> Bool {
+  every at in 0..releases.size { is_sound_at(releases, at) }
 }
 
 spec fn is_in_order(releases: [Release], ranking: Ranking) -> Bool {
@@ -45,19 +57,39 @@ pub fn History.new(take releases: List<Release>) -> History {
     if succeeds and versions.answers_fit(ranking) { is_in_order(result.releases, ranking) }
   }
 
-  claim if succeeds {
-    every at in 0..result.releases.size {
-      is_declared_base(result.releases, at, result.bases[at])
-        and if result.bases[at] is some(base) {
-          dates_agree(result.releases[base], result.releases[at])
-        }
+  // The releases are accepted exactly if they're sound, once they're in order.
+  claim every ranking: Ranking {
+    every sorted: List<Release> {
+      if versions.answers_fit(ranking)
+          and is_permutation(sorted, old releases)
+          and is_in_order(sorted, ranking) {
+        succeeds == is_sound(sorted)
+      }
     }
   }
 
   sort_by_label(edit releases)
-  var bases = List<Int?>()
-  for at in 0..releases.size { bases.push(find_base(releases, at)) }
+  prove every ranking: Ranking {
+    every sorted: List<Release> {
+      if is_in_order(releases, ranking)
+          and is_permutation(sorted, old releases)
+          and is_in_order(sorted, ranking) {
+        identical(sorted, releases)
+      }
+    }
+  } by {
+    there_is_one_order(sorted, releases, ranking)
+  }
+
+  bases = find_bases(releases)
   History { releases, bases }
+}
+
+proof fn there_is_one_order(one: [Release], other: [Release], ranking: Ranking) {
+  require is_permutation(one, other), is_in_order(one, ranking), is_in_order(other, ranking)
+  claim identical(one, other)
+
+  permutation_sorted(one, other, (low, high) => ranking.rank(low.label) < ranking.rank(high.label))
 }
 
 pub fn History.has_release(self, at: Int) -> Bool { 0 <= at < @releases.size }
@@ -80,12 +112,22 @@ fn sort_by_label(edit releases: List<Release>) {
   }
 }
 
+fn find_bases(releases: [Release]) -> List<Int?> {
+  claim succeeds == is_sound(releases)
+  claim if succeeds {
+    result.size == releases.size
+      and every at in 0..result.size { result[at] == declared_base(releases, at) }
+  }
+
+  var bases = List<Int?>()
+  for at in 0..releases.size { bases.push(find_base(releases, at)) }
+  bases
+}
+
 fn find_base(releases: [Release], at: Int) -> Int? {
   require 0 <= at < releases.size
-  claim if succeeds { is_declared_base(releases, at, result) }
-  claim if succeeds and result is some(base) {
-    0 <= base < at and dates_agree(releases[base], releases[at])
-  }
+  claim succeeds == is_sound_at(releases, at)
+  claim if succeeds { result == declared_base(releases, at) }
 
   release = releases[at]
   line = release.line
