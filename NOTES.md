@@ -4,8 +4,8 @@
 SPEC.md leaves these open. Each has the answer that the program gives today.
 
 - **What happens when the labels and the dates disagree?** The changelog is refused, since either
-  guess could credit a release with a fix that it lacks. Only a release and the one that it builds
-  on are compared, because an old line is rightly patched after a newer one has come out.
+  guess could credit a release with a fix that it lacks. A release is compared with all that it was
+  built on, and with no others, because an old line is rightly patched after a newer one has come out.
 - **What about two releases of one line on the same day?** Only their numbers would say which
   includes the other, so both need a time of day.
 - **What about pre-releases?** strverscmp puts `2.0-rc1` after `2.0`, so their dates disagree with

@@ -1,6 +1,6 @@
 // Works out which fixes a release contains.
 import ./changelog { Action, Mistake }
-import ./history { History }
+import ./history { History, predates }
 
 spec fn does(history: History, at: Int, action: Action, fix: Str) -> Bool {
   0 <= at < history.releases.size
@@ -55,6 +55,25 @@ pub proof fn a_reverted_fix_stays_absent(history: History, reverter: Int, at: In
 
   if at != reverter and history.bases[at] is some(base) {
     a_reverted_fix_stays_absent(history, reverter, base, fix)
+  }
+}
+
+// No release is credited with the fixes of one that came out after it.
+pub proof fn nothing_builds_on_a_later_release(history: History, at: Int, ancestor: Int) {
+  require descends(history, at, ancestor)
+  claim not history.releases[at].stamp.is_before(history.releases[ancestor].stamp)
+
+  predates_covers_every_ancestor(history, at, at, ancestor)
+}
+
+proof fn predates_covers_every_ancestor(history: History, release: Int, at: Int, ancestor: Int) {
+  require history.has_release(release), descends(history, at, ancestor)
+  require not predates(history.releases[release].stamp, history.releases, at)
+  claim not history.releases[release].stamp.is_before(history.releases[ancestor].stamp)
+  decreases max(at, 0)
+
+  if at != ancestor and history.bases[at] is some(base) {
+    predates_covers_every_ancestor(history, release, base, ancestor)
   }
 }
 

@@ -1,5 +1,6 @@
 // Puts the releases in version order, and links each to its base: the release that it was built on.
 import ./changelog { Mistake, Release }
+import ./stamp { Stamp }
 import ./versions { Ranking, Versions }
 
 // A release is referred to by its position in `releases`, so a higher position is an upgrade.
@@ -30,12 +31,22 @@ spec fn dates_agree(base: Release, release: Release) -> Bool {
   }
 }
 
-// A release has a base if its line names a branch point, and its date agrees with its base's.
+// Whether a stamp is before the release `at`, or before any that it was built on.
+pub spec fn predates(stamp: Stamp, releases: [Release], at: Int) -> Bool {
+  decreases max(at, 0)
+
+  0 <= at < releases.size
+    and (stamp.is_before(releases[at].stamp)
+      or declared_base(releases, at) is some(base) and predates(stamp, releases, base))
+}
+
+// A release has a base if its line names a branch point, and its date agrees with those of all that
+// it was built on.
 spec fn is_sound_at(releases: [Release], at: Int) -> Bool {
   require 0 <= at < releases.size
 
   base = declared_base(releases, at) else return releases[at].line.branch_point is none
-  dates_agree(releases[base], releases[at])
+  dates_agree(releases[base], releases[at]) and not predates(releases[at].stamp, releases, base)
 }
 
 spec fn is_sound(releases: [Release]) -> Bool {
@@ -112,20 +123,33 @@ fn sort_by_label(edit releases: List<Release>) {
   }
 }
 
+// Whether the first releases are sound, and have these bases.
+spec fn are_linked(releases: [Release], bases: [Int?]) -> Bool {
+  bases.size <= releases.size and every at in 0..bases.size {
+    is_sound_at(releases, at) and bases[at] == declared_base(releases, at)
+  }
+}
+
 fn find_bases(releases: [Release]) -> List<Int?> {
   claim succeeds == is_sound(releases)
   claim if succeeds {
-    result.size == releases.size
-      and every at in 0..result.size { result[at] == declared_base(releases, at) }
+    result.size == releases.size and are_linked(releases, result)
   }
 
   var bases = List<Int?>()
-  for at in 0..releases.size { bases.push(find_base(releases, at)) }
+  for at in 0..releases.size {
+    invariant bases.size == at and are_linked(releases, bases)
+
+    bases.push(find_base(releases, bases, at))
+  }
+
   bases
 }
 
-fn find_base(releases: [Release], at: Int) -> Int? {
+// `bases` has those of all the lower releases.
+fn find_base(releases: [Release], bases: [Int?], at: Int) -> Int? {
   require 0 <= at < releases.size
+  proved require bases.size == at and are_linked(releases, bases)
   claim succeeds == is_sound_at(releases, at)
   claim if succeeds { result == declared_base(releases, at) }
 
@@ -133,6 +157,7 @@ fn find_base(releases: [Release], at: Int) -> Int? {
   line = release.line
   if releases[..at].find_last_where(other => other.line.name == line.name) is some(previous) {
     check_succession(releases[previous], release)
+    proof a_later_stamp_predates_less(releases[previous].stamp, release.stamp, releases, previous)
     return previous
   }
 
@@ -140,11 +165,40 @@ fn find_base(releases: [Release], at: Int) -> Int? {
   point = releases.find_where(other => other.label == label)
     else fail bad_branch(release, label, "there's no such release")
   if point >= at { fail bad_branch(release, label, "it isn't a lower version") }
-  if release.stamp.is_before(releases[point].stamp) {
-    fail bad_branch(release, label, "it came out later, on {releases[point].stamp}")
+  if find_later(release.stamp, releases, bases, point) is some(later) {
+    subject = if later == point { "it" } else { "it builds on {releases[later].label}, which" }
+    fail bad_branch(release, label, "{subject} came out later, on {releases[later].stamp}")
   }
 
   point
+}
+
+// Goes back from a branch point to a release that came out after `stamp`. The point's own date
+// isn't enough, since one with no time agrees with any two times of its day.
+fn find_later(stamp: Stamp, releases: [Release], bases: [Int?], point: Int) -> Int? {
+  proved require 0 <= point < bases.size and are_linked(releases, bases)
+  claim (result is not none) == predates(stamp, releases, point)
+
+  var current = point
+  while not stamp.is_before(releases[current].stamp) {
+    invariant 0 <= current <= point
+    invariant predates(stamp, releases, current) == predates(stamp, releases, point)
+
+    current = try bases[current]
+  }
+
+  current
+}
+
+// So within a line, it's enough to compare a release with the one before it.
+proof fn a_later_stamp_predates_less(early: Stamp, late: Stamp, releases: [Release], at: Int) {
+  require early.is_before(late), not predates(early, releases, at)
+  claim not predates(late, releases, at)
+  decreases max(at, 0)
+
+  if declared_base(releases, at) is some(base) {
+    a_later_stamp_predates_less(early, late, releases, base)
+  }
 }
 
 fn check_succession(previous: Release, release: Release) {

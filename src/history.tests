@@ -65,6 +65,23 @@ test "a branch point has to exist, and come first by both label and date" {
   expect branch("2", "3 2026-01-01") == "3: 3 can't branch from 2: it came out later, on 2026-02-01"
 }
 
+fn three_lines(last_time: Str) -> Text {
+  links([
+    "line a",
+    "release 1 2026-01-01T14:00",
+    "line b from 1",
+    "release 2 2026-01-01",
+    "line c from 2",
+    "release 3 2026-01-01T{last_time}",
+  ])
+}
+
+test "a branch point with no time doesn't hide a later release behind it" {
+  expect three_lines("09:00")
+    == "5: 3 can't branch from 2: it builds on 1, which came out later, on 2026-01-01T14:00:00"
+  expect three_lines("14:00") == "1 2<1 3<2"
+}
+
 test "lines can't branch in a circle" {
   expect branch("3", "3 2026-03-01") == "3: 3 can't branch from 3: it isn't a lower version"
   expect links(["line a from 2", "release 1 2026-01-01", "line b from 1", "release 2 2026-01-01"])
