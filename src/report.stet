@@ -55,10 +55,48 @@ pub fn Report.missing(self, destination: Int, lost: Map<Text, List<Bool>>) -> Te
 // Consecutive releases of one line.
 data Run { first: Int, last: Int }
 
+// What a reader takes "FIRST through LAST (line NAME)" to include.
+spec fn includes(history: History, run: Run, at: Int) -> Bool {
+  0 <= run.first <= at <= run.last < history.releases.size
+    and history.releases[at].line.name == history.releases[run.first].line.name
+}
+
+spec fn is_all_chosen(history: History, run: Run, chosen: [Bool]) -> Bool {
+  includes(history, run, run.last) and run.last < chosen.size and every at in 0..chosen.size {
+    if includes(history, run, at) { chosen[at] }
+  }
+}
+
 // Names the chosen releases, with each run shortened to its ends.
 fn Report.list_releases(self, chosen: [Bool]) -> Text {
+  @runs(chosen).map(run => @run_text(run)).join(", ")
+}
+
+fn Report.runs(self, chosen: [Bool]) -> List<Run> {
+  require chosen.size <= @history.releases.size
+
+  // Shortening the list neither drops a release nor takes one in.
+  claim every at in 0..chosen.size {
+    if chosen[at] {
+      any run in result { includes(@history, run, at) }
+    }
+  }
+
+  claim every run in result { is_all_chosen(@history, run, chosen) }
+
   var runs = List<Run>(), latest_run_of_line = Map<Text, Int>()
   for at, is_chosen in chosen {
+    invariant every run in runs { run.last < at and is_all_chosen(@history, run, chosen) }
+    invariant every name, index in latest_run_of_line {
+      0 <= index < runs.size and @history.releases[runs[index].first].line.name == name
+    }
+
+    invariant every done in 0..at {
+      if chosen[done] {
+        any run in runs { includes(@history, run, done) }
+      }
+    }
+
     if not is_chosen { continue }
     line = @line_name(at)
     if latest_run_of_line.get(line) is some(index) and runs[index].last == @history.bases[at] {
@@ -69,7 +107,7 @@ fn Report.list_releases(self, chosen: [Bool]) -> Text {
     }
   }
 
-  runs.map(run => @run_text(run)).join(", ")
+  runs
 }
 
 fn Report.run_text(self, run: Run) -> Text {
