@@ -3,7 +3,7 @@ import cli
 import io
 import system
 import ./changelog { Mistake }
-import ./contents
+import ./contents { contains }
 import ./history { History }
 import ./missing
 import ./report { Report }
@@ -31,6 +31,8 @@ const exit_trouble: u8 = 2
 const exit_closed_pipe: u8 = 141  // What a shell reports for SIGPIPE, as after `| head`.
 
 fn load(path: Path) -> History {
+  claim if succeeds { not contents.has_idle_revert(result) }
+
   history = History.new(changelog.parse(io.read_text(path)))
   if history.releases.is_empty() { fail Refusal { message: "the changelog has no releases" } }
   contents.check_reverts(history)
@@ -38,10 +40,41 @@ fn load(path: Path) -> History {
 }
 
 fn find_release(history: History, label: Str) -> Int {
+  claim succeeds == history.releases.any(release => release.label == label)
+  claim if succeeds {
+    history.has_release(result) and history.releases[result].label == label
+  }
+
   history.find(label) else fail Refusal { message: "the changelog has no release {label}" }
 }
 
+spec fn is_asked_about(history: History, options: Missing, at: Int) -> Bool {
+  if options.all { return history.has_release(at) }
+  if options.releases.is_empty() { return missing.is_newest(history, at) }
+  any label in options.releases { history.find(label) == at }
+}
+
+spec fn lacks_a_fix(history: History, at: Int) -> Bool {
+  any fix: Text {
+    any start in 0..at {
+      contains(history, start, fix) and not contains(history, at, fix)
+    }
+  }
+}
+
+// Whether an upgrade to a release that's asked about would take a fix away.
+spec fn has_harmful_upgrade(history: History, options: Missing) -> Bool {
+  any at in 0..history.releases.size {
+    is_asked_about(history, options, at) and lacks_a_fix(history, at)
+  }
+}
+
 fn destinations(history: History, options: Missing) -> List<Int> {
+  claim succeeds == every label in options.releases { history.find(label) is not none }
+  claim if succeeds {
+    every at: Int { result.has(at) == is_asked_about(history, options, at) }
+  }
+
   if options.all { return List.filled_by(history.releases.size, at => at) }
   if options.releases.is_empty() { return missing.newest_of_each_line(history) }
   options.releases.map(label => find_release(history, label))
@@ -49,9 +82,15 @@ fn destinations(history: History, options: Missing) -> List<Int> {
 
 // Returns whether any fix is missing.
 fn print_missing(history: History, report: Report, options: Missing) -> Bool {
+  claim if succeeds { result == has_harmful_upgrade(history, options) }
+
+  asked = destinations(history, options)
   var is_any_missing = false
-  for index, destination in destinations(history, options) {
+  for index, destination in asked {
+    invariant is_any_missing == any done in 0..index { lacks_a_fix(history, asked[done]) }
+
     lost = missing.fixes_missing_from(history, destination)
+    prove lost.is_empty() == not lacks_a_fix(history, destination)
     if not lost.is_empty() { is_any_missing = true }
     gap = if index == 0 { "" } else { "\n" }
     io.write_stdout(gap + report.missing(destination, lost))
@@ -62,6 +101,17 @@ fn print_missing(history: History, report: Report, options: Missing) -> Bool {
 
 // Returns the exit code.
 fn run(options: Options) -> u8 {
+  claim if succeeds {
+    any load(_) returned history {
+      result
+        == if options.command is :missing(which) and has_harmful_upgrade(history, which) {
+          1
+        } else {
+          0
+        }
+    }
+  }
+
   history = load(options.file.path())
   report = Report.new(history)
   match options.command {
