@@ -6,54 +6,81 @@ import ./main as program
 type Branch = Int where 1 <= it <= 3
 type Edit = leave | apply | undo
 
-// `fork` picks the release to copy if the branch is new, and `edits` has an entry for each fix.
-data Step { branch: Branch, fork: u8?, edits: [Edit; 3] }
+data Step {
+  branch: Branch,
+  fork: u8?,         // picks the release to copy, if the branch is new
+  skip: u8,          // how many version numbers to leave for other branches
+  edits: [Edit; 3],  // one for each fix
+  has_notes: Bool,   // whether its rows have descriptions and reasons
+  place: u8,         // where it's listed in its line, and where a new line is listed in the file
+}
 
 data Source {
   fixes: List<Text> = [],  // the most recently applied first
   reverted_in: Map<Text, Text> = Map(),
 }
 
-data Shipped { branch: Branch, label: Text, source: Source, entry: Text }
+data Shipped {
+  step: Step,
+  number: Int,
+  label: Text,
+  source: Source,
+  heading: Text,  // the `line` row, if it's the first of its branch
+  entry: Text,
+}
 
 // Returns the releases in version order, which isn't the order of their dates.
 fn act_out(steps: [Step]) -> List<Shipped> {
   var shipped = List<Shipped>()
   for index, step in steps {
-    own = shipped.filter(release => release.branch == step.branch)
-    lower = shipped.filter(release => release.branch < step.branch)
-    var source = Source {}, entry = ""
-    if own.last() is some(previous) {
-      source = previous.source
-    } else if step.fork is some(pick) and not lower.is_empty() {
-      point = lower[Int(pick) % lower.size]
-      source = point.source
-      entry = "line {step.branch}.x from {point.label}\n"
-    } else {
-      entry = "line {step.branch}.x\n"
+    var base = on_branch(shipped, step.branch).pop(), heading = ""
+    if base is none {
+      if step.fork is some(pick) and index > 0 { base = shipped[Int(pick) % index] }
+      from = if base is some(point) { " from {point.label}" } else { "" }
+      heading = "line {step.branch}.x{from}\n"
     }
 
-    label = "{step.branch}.{own.size + 9}"  // Plain text order would put 10 before 9.
-    entry.add("release {label} {2000 + index}-01-01\n" + source.change(label, step.edits))
-    shipped.push(Shipped { branch: step.branch, label, source, entry })
+    var number = (base?.number else 0) + Int(step.skip)
+    while shipped.any(release => release.number == number) { number += 1 }
+    label = "{number / 4 + 9}.{number % 4 + 9}"  // Plain text order would put 10 before 9.
+
+    var source = base?.source else Source {}
+    entry = "release {label} {2000 + index}-01-01\n" + source.change(label, step)
+    shipped.push(Shipped { step, number, label, source, heading, entry })
   }
 
-  shipped.sorted_by(release => release.branch)
+  shipped.sorted_by(release => release.number)
+}
+
+fn on_branch(shipped: [Shipped], branch: Int) -> List<Shipped> {
+  shipped.filter(release => release.step.branch == branch)
+}
+
+fn write_changelog(shipped: [Shipped]) -> Text {
+  listed = shipped.sorted_by(release => release.step.place)
+  var log = ""
+  for first in listed.filter(release => not release.heading.is_empty()) {
+    log.add(first.heading)
+    for release in on_branch(listed, first.step.branch) { log.add(release.entry) }
+  }
+
+  log
 }
 
 // Returns the changelog's rows for the edits.
-fn Source.change(edit self, label: Str, edits: [Edit]) -> Text {
+fn Source.change(edit self, label: Str, step: Step) -> Text {
   var rows = "", applied = List<Text>()
-  for number, choice in edits {
+  for number, choice in step.edits {
     fix = "F{number}"
     if choice is :leave or (choice is :undo and not @fixes.has(fix)) { continue }
     @fixes.retain(other => other != fix)
+    note = if step.has_notes { " What {label} says of {fix}" } else { "" }
     if choice is :apply {
       applied.push(fix)
-      rows.add("fix {fix}\n")
+      rows.add("fix {fix}{note}\n")
     } else {
-      @reverted_in[fix] = label
-      rows.add("revert {fix}\n")
+      @reverted_in[fix] = if step.has_notes { "{label}:{note}" } else { label }
+      rows.add("revert {fix}{note}\n")
     }
   }
 
@@ -63,9 +90,21 @@ fn Source.change(edit self, label: Str, edits: [Edit]) -> Text {
 
 fn Shipped.has(self, fix: Text) -> Bool { @source.fixes.has(fix) }
 
-fn Shipped.loss(self, fix: Str) -> Text {
-  label = @source.reverted_in.get(fix) else return "{fix}\n    never carried into {@label}"
-  "{fix}\n    reverted in {label}"
+fn Shipped.describes(self, fix: Str) -> Bool { @entry.contains("fix {fix} ") }
+
+fn described(shipped: [Shipped], fix: Str) -> Text {
+  lowest = shipped.first_where(release => release.describes(fix)) else return fix
+  "{fix}  What {lowest.label} says of {fix}"
+}
+
+fn loss(shipped: [Shipped], end: Shipped, fix: Str) -> Text {
+  why = if end.source.reverted_in.get(fix) is some(revert) {
+    "reverted in {revert}"
+  } else {
+    "never carried into {end.label}"
+  }
+
+  "{described(shipped, fix)}\n    {why}"
 }
 
 fn section(heading: Str, items: [Text]) -> Text {
@@ -78,16 +117,25 @@ fn section(heading: Str, items: [Text]) -> Text {
   "{heading} {count}\n" + items.map(item => "  {item}\n").join("")
 }
 
-fn expected_notes(start: Shipped, end: Shipped, direction: Str) -> CommandResult {
-  gains = section("Gains", end.source.fixes.filter(fix => not start.has(fix)))
+fn expected_fixes(shipped: [Shipped], end: Shipped) -> CommandResult {
+  items = end.source.fixes.map(fix => described(shipped, fix))
+  CommandResult { stdout: section("{end.label} has", items) }
+}
+
+fn expected_notes(shipped: [Shipped], start: Shipped, end: Shipped) -> CommandResult {
+  direction = if start.number > end.number { "Downgrading" } else { "Upgrading" }
+  gained = end.source.fixes.filter(fix => not start.has(fix))
+  gains = section("Gains", gained.map(fix => described(shipped, fix)))
   lost = start.source.fixes.filter(fix => not end.has(fix))
-  losses = section("Loses", lost.map(fix => end.loss(fix)))
+  losses = section("Loses", lost.map(fix => loss(shipped, end, fix)))
   CommandResult { stdout: "{direction} from {start.label} to {end.label}\n\n{gains}\n{losses}" }
 }
 
-fn expected_missing(lower: [Shipped], end: Shipped) -> CommandResult {
+fn expected_missing(shipped: [Shipped], end: Shipped) -> CommandResult {
+  lower = shipped.filter(release => release.number < end.number)
   lost = Set.of(lower.flat_map(release => release.source.fixes)).filter(fix => not end.has(fix))
-  items = lost.map(fix => "{end.loss(fix)}\n    lost by upgrading from {holders(lower, fix)}")
+  items =
+    lost.map(fix => "{loss(shipped, end, fix)}\n    lost by upgrading from {holders(lower, fix)}")
   CommandResult {
     exit_code: if lost.is_empty() { 0 } else { 1 },
     stdout: section("{end.label} is missing", items),
@@ -95,14 +143,16 @@ fn expected_missing(lower: [Shipped], end: Shipped) -> CommandResult {
 }
 
 fn holders(releases: [Shipped], fix: Text) -> Text {
-  var runs = List<Text>()
-  for run in releases.chunks_by(release => (release.branch, release.has(fix))) {
-    if not run[0].has(fix) { continue }
-    rest = " through {run[run.size - 1].label} (line {run[0].branch}.x)"
-    runs.push(if run.size == 1 { run[0].label } else { run[0].label + rest })
+  var runs = List<(Int, Text)>()
+  for branch in 1..=3 {
+    for run in on_branch(releases, branch).chunks_by(release => release.has(fix)) {
+      if not run[0].has(fix) { continue }
+      rest = " through {run[run.size - 1].label} (line {branch}.x)"
+      runs.push((run[0].number, if run.size == 1 { run[0].label } else { run[0].label + rest }))
+    }
   }
 
-  runs.join(", ")
+  runs.sorted().map(((_, text)) => text).join(", ")
 }
 
 fn together(results: [CommandResult]) -> CommandResult {
@@ -112,28 +162,33 @@ fn together(results: [CommandResult]) -> CommandResult {
   }
 }
 
+// Returns each form of each command, with its answer. `from` and `to` pick the releases to name.
+fn expected_answers(shipped: [Shipped], from: u8, to: u8) -> List<(Text, CommandResult)> {
+  (start, end) = (shipped[Int(from) % shipped.size], shipped[Int(to) % shipped.size])
+  var of_all = List<CommandResult>(), of_newest = List<CommandResult>()
+  for at, release in shipped {
+    expected = expected_missing(shipped, release)
+    of_all.push(expected)
+    if on_branch(shipped[at + 1..], release.step.branch).is_empty() { of_newest.push(expected) }
+  }
+
+  of_named = [expected_missing(shipped, start), expected_missing(shipped, end)]
+  [
+    ("fixes {end.label}", expected_fixes(shipped, end)),
+    ("notes {start.label} {end.label}", expected_notes(shipped, start, end)),
+    ("missing", together(of_newest)),
+    ("missing --all", together(of_all)),
+    ("missing {start.label} {end.label}", together(of_named)),
+  ]
+}
+
 type Steps = List<Step> where 1 <= it.size <= 12
 
 test "every command agrees with the sources" (steps: Steps, from: u8, to: u8) with scenarios {
   shipped = act_out(steps)
-  (start_at, end_at) = (Int(from) % shipped.size, Int(to) % shipped.size)
-  (start, end) = (shipped[start_at], shipped[end_at])
-  direction = if start_at > end_at { "Downgrading" } else { "Upgrading" }
-
-  var of_all = List<CommandResult>(), of_newest = List<CommandResult>()
-  for at, release in shipped {
-    expected = expected_missing(shipped[..at], release)
-    of_all.push(expected)
-    if shipped.get(at + 1)?.branch != release.branch { of_newest.push(expected) }
-  }
-
-  log = shipped.map(release => release.entry).join("")
-  scenarios.run(program.main, autostart: false, files: [("log", log)], () => {
-    expect run_command("log fixes {end.label}")
-      == CommandResult { stdout: section("{end.label} has", end.source.fixes) }
-    expect run_command("log notes {start.label} {end.label}")
-      == expected_notes(start, end, direction)
-    expect run_command("log missing") == together(of_newest)
-    expect run_command("log missing --all") == together(of_all)
+  scenarios.run(program.main, autostart: false, files: [("log", write_changelog(shipped))], () => {
+    for (command, answer) in expected_answers(shipped, from, to) {
+      expect run_command("log {command}") == answer
+    }
   })
 }
