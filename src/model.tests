@@ -15,6 +15,17 @@ data Step {
   place: u8,         // where it's listed in its line, and where a new line is listed in the file
 }
 
+// A release comes out on the first day of a year.
+data When { year: Int, hour: Int? = none }
+
+fn When.written(self) -> Text {
+  if @hour is some(hour) { "{@year}-01-01T{hour.zero_pad(2)}:00:00" } else { "{@year}-01-01" }
+}
+
+fn When.is_surely_before(self, other: When) -> Bool {
+  (@year, @hour else 24) < (other.year, other.hour else 0)
+}
+
 data Source {
   fixes: List<Text> = [],  // the most recently applied first
   reverted_in: Map<Text, Text> = Map(),
@@ -24,13 +35,15 @@ data Shipped {
   step: Step,
   number: Int,
   label: Text,
+  when: When,
+  past: List<(Text, When)>,  // the releases that its source came through, nearest first
   source: Source,
   heading: Text,  // the `line` row, if it's the first of its branch
   entry: Text,
 }
 
 // Returns the releases in version order, which isn't the order of their dates.
-fn act_out(steps: [Step]) -> List<Shipped> {
+fn act_out(steps: [Step], dates: [When]) -> List<Shipped> {
   var shipped = List<Shipped>()
   for index, step in steps {
     var base = on_branch(shipped, step.branch).pop(), heading = ""
@@ -45,8 +58,15 @@ fn act_out(steps: [Step]) -> List<Shipped> {
     label = "{number / 4 + 9}.{number % 4 + 9}"  // Plain text order would put 10 before 9.
 
     var source = base?.source else Source {}
-    entry = "release {label} {2000 + index}-01-01\n" + source.change(label, step)
-    shipped.push(Shipped { step, number, label, source, heading, entry })
+    when = dates[index]
+    past: List<(Text, When)> = if base is some(point) {
+      [(point.label, point.when)] + point.past
+    } else {
+      []
+    }
+
+    entry = "release {label} {when.written()}\n" + source.change(label, step)
+    shipped.push(Shipped { step, number, label, when, past, source, heading, entry })
   }
 
   shipped.sorted_by(release => release.number)
@@ -182,13 +202,70 @@ fn expected_answers(shipped: [Shipped], from: u8, to: u8) -> List<(Text, Command
   ]
 }
 
+// Returns the row to blame and the message, if a release's date doesn't fit its past.
+fn Shipped.date_mistake(self) -> (Text, Text)? {
+  (base, base_when) = try @past.first()
+  if not @heading.is_empty() {
+    (later, when) = try @past.first_where(((_, other)) => @when.is_surely_before(other))
+    subject = if later == base { "it" } else { "it builds on {later}, which" }
+    return (@heading, "can't branch from {base}: {subject} came out later, on {when.written()}")
+  }
+
+  if base_when.is_surely_before(@when) { return none }
+  problem = if @when.is_surely_before(base_when) {
+    "came out earlier ({@when.written()}, against {base_when.written()})"
+  } else {
+    "has the same date; give both a time that shows their order, like {@when.year}-01-01T14:30"
+  }
+
+  (@entry, "sorts after {base} but {problem}")
+}
+
+fn expected_refusal(shipped: [Shipped], log: Str) -> CommandResult? {
+  for release in shipped {
+    (row, message) = release.date_mistake() else continue
+    line_number = log.cut_text(row).0.count("\n") + 1
+    stderr = "lost-fixes: log:{line_number}: {release.label} {message}\n"
+    return CommandResult { exit_code: 2, stderr }
+  }
+
+  none
+}
+
 type Steps = List<Step> where 1 <= it.size <= 12
 
 test "every command agrees with the sources" (steps: Steps, from: u8, to: u8) with scenarios {
-  shipped = act_out(steps)
+  shipped = act_out(steps, List.filled_by(steps.size, index => When { year: 2000 + index }))
   scenarios.run(program.main, autostart: false, files: [("log", write_changelog(shipped))], () => {
     for (command, answer) in expected_answers(shipped, from, to) {
       expect run_command("log {command}") == answer
+    }
+  })
+}
+
+// How a release's date differs from that of the step before. There are few hours, so that they tie.
+data Drift { years: Years, hour: Hour? }
+type Years = Int where -1 <= it <= 2
+type Hour = Int where 0 <= it <= 2
+
+test "any dates give the right answers or the right refusal" (
+  steps: Steps,
+  drifts: [Drift; 12],
+  from: u8,
+  to: u8,
+) with scenarios {
+  var dates = List<When>(), year = 2000
+  for drift in drifts {
+    year += drift.years
+    dates.push(When { year, hour: drift.hour })
+  }
+
+  shipped = act_out(steps, dates)
+  log = write_changelog(shipped)
+  refusal = expected_refusal(shipped, log)
+  scenarios.run(program.main, autostart: false, files: [("log", log)], () => {
+    for (command, answer) in expected_answers(shipped, from, to) {
+      expect run_command("log {command}") == (refusal else answer)
     }
   })
 }
