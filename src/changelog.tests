@@ -34,6 +34,38 @@ test "a note can't send escapes to the terminal" {
   expect parse("{opening}fix A \u{1b}[2J")[0].changes.get("A")?.note == "\u{fffd}[2J"
 }
 
+test "a comment needs no space, and may be indented" {
+  expect parse("{opening}#fix A\n  # fix B") == parse(opening)
+}
+
+// Taking one id for another would credit a release with a fix that it lacks.
+test "names and notes are kept exactly, however alike they are" {
+  (one, other) = each(
+    ("cve-1", "CVE-1"),
+    ("#12", "12"),
+    ("12", "012"),
+    ("12", "12:"),
+    ("v1.0", "1.0"),
+    ("\u{e9}", "e\u{301}"),
+    ("fix", "from"),
+    ("0123456789abcdef0123456789abcdef01234567", "0123456789abcdef0123456789abcdef01234568"),
+  )
+  [first, second] = parse("""
+    line {one}
+    release {one} 2026-01-10
+      fix {one} See {one}
+      fix {other} See {other}
+    line {other} from {one}
+    release {other} 2026-01-11
+    """)
+    else panic("there are two releases")
+
+  expect first.line.name == one and first.label == one
+  expect second.line.name == other and second.label == other and second.line.branch_point == one
+  expect first.changes.keys() == [one, other]
+  expect first.changes.all((fix, change) => change.note == "See {fix}")
+}
+
 fn refusal(text: Str) -> Text {
   _ = parse(text) catch mistake { return "{mistake.line_number}: {mistake.message}" }
   "accepted"
