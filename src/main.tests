@@ -139,6 +139,13 @@ test "a missing file or release is refused" with scenarios {
   })
 }
 
+test "a changelog that isn't UTF-8 is refused" with scenarios {
+  with_tool(() => {
+    write_file("log", concat([example.text(), "fix caf", [0xe9]]))
+    expect run_command("log missing") == refused("\"log\": it isn't UTF-8 text")
+  })
+}
+
 test "a mistake anywhere in the changelog stops every answer" with scenarios {
   command = each("fixes 1.8", "notes 1.8 1.9", "missing")
   (rows, message) = each(

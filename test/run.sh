@@ -33,5 +33,10 @@ printf '1.10 has 1 fix:\n  A  Crash\n' | diff - out
 expect_exit 2 "$PROGRAM" absent fixes 1.10
 expect_text err 'no such file or folder'
 
+# An answer that was lost mustn't pass for a clean result, or for a finding.
+expect_exit 1 "$PROGRAM" log missing
+expect_exit 2 sh -c '"$PROGRAM" log missing > /dev/full'
+expect_text err 'the disk is full'
+
 expect_exit 0 "$PROGRAM" --help
 expect_text out usage
