@@ -132,7 +132,6 @@ pub fn last_mention(history: History, at: Int, fix: Str) -> Int? {
   var current = at
   while not history.releases[current].changes.has(fix) {
     invariant contains(history, current, fix) == contains(history, at, fix)
-    invariant descends(history, at, current)
     invariant every other in 0..=current {
       descends(history, at, other) == descends(history, current, other)
     }

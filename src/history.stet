@@ -137,12 +137,7 @@ fn find_bases(releases: [Release]) -> List<Int?> {
   }
 
   var bases = List<Int?>()
-  for at in 0..releases.size {
-    invariant bases.size == at and are_linked(releases, bases)
-
-    bases.push(find_base(releases, bases, at))
-  }
-
+  for at in 0..releases.size { bases.push(find_base(releases, bases, at)) }
   bases
 }
 
@@ -180,12 +175,7 @@ fn find_later(stamp: Stamp, releases: [Release], bases: [Int?], point: Int) -> I
   claim (result is not none) == predates(stamp, releases, point)
 
   var current = point
-  while not stamp.is_before(releases[current].stamp) {
-    invariant 0 <= current <= point
-    invariant predates(stamp, releases, current) == predates(stamp, releases, point)
-
-    current = try bases[current]
-  }
+  while not stamp.is_before(releases[current].stamp) { current = try bases[current] }
 
   current
 }

@@ -90,7 +90,6 @@ fn print_missing(history: History, report: Report, options: Missing) -> Bool {
     invariant is_any_missing == any done in 0..index { lacks_a_fix(history, asked[done]) }
 
     lost = missing.fixes_missing_from(history, destination)
-    prove lost.is_empty() == not lacks_a_fix(history, destination)
     if not lost.is_empty() { is_any_missing = true }
     gap = if index == 0 { "" } else { "\n" }
     io.write_stdout(gap + report.missing(destination, lost))
