@@ -64,24 +64,43 @@ An ID is one word, and has to be the same wherever that fix appears.
 Lines and their releases may be listed in any order. Labels are ordered by glibc's `strverscmp`, and
 each release is built on the one before it in its line, or else on the branch point. The changelog is
 refused unless each line's dates confirm that order, so two releases of a line on the same day need
-times. `strverscmp` puts `2.0-rc1` after `2.0`, but before `2.0.0`, so label a pre-release with fewer
-numbers than its final release.
+times. Nor may a release be dated before any that it was built on. `strverscmp` puts `2.0-rc1` after
+`2.0`, but before `2.0.0`, so label a pre-release with fewer numbers than its final release.
 
 ## What's proved
 
-These hold for any list of releases, once it's been read and sorted:
+These hold for any list of releases, once it's been read:
 
-- Each release is linked to the one before it in its line, which has an earlier date. A line's first
-  is linked to its branch point, if it has one, which doesn't have a later date. Otherwise the
-  changelog is refused.
+- Each release is linked to the one before it in its line, and a line's first to its branch point, if
+  it has one.
+- The sorted releases are accepted exactly if each is dated after the one before it in its line, each
+  branch point is a release that's lower than its line's first, and no release is dated before any
+  that it was built on. Their reverts are accepted exactly if each has an inherited fix to undo.
 - A release has exactly the fixes that it applies, and those that it inherits and doesn't revert. So
   a higher version number alone never gives it one, and a reverted fix stays out of every release
   that's built on the revert until it's reapplied.
 - The starting release's fixes, plus those gained and minus those lost, are exactly the
   destination's. Nothing is gained that was there already, or lost that wasn't.
+- `missing` picks exactly the releases that you name, or all of them, or the newest of every line.
+  Unless there's an error, its verdict is 1 if one of those lacks a fix that a lower release has, and
+  otherwise 0.
 - The fixes found missing from a release are exactly those that it lacks and a lower release has,
-  each with exactly the lower releases that have it.
+  each with exactly the lower releases that have it. Grouping those into runs, as in "1.9 through
+  1.11", neither drops a release nor adds one.
+- The release found for "reverted in" made the latest revert of that fix in the destination's own
+  past. If none is found, which is shown as "never carried into", nothing in that past had the fix.
 
-The rest is only tested: reading the file, sorting the labels through C, accepting a sound changelog,
-refusing a revert with nothing to undo, choosing which releases to check, the wording of the answers,
-and the exit codes. One test compares every command's whole output with an independent model.
+Of reading the file, it's only proved that the labels all differ and have no zero byte.
+
+## What's checked on every run
+
+The sort isn't proved, since it compares through C. Instead, C confirms that each sorted label is
+lower than the next, and the program panics if one isn't. It's proved that the releases are then in
+the labels' order, assuming that C's answer is right and that `strverscmp` is a consistent order.
+
+## What's only tested
+
+The C code, the rest of reading the file, which mistake a refusal names, turning the results above
+into printed text, and turning a verdict or an error into the exit code. Two tests compare every
+command's whole output with an independent model. Their lines interleave, are listed in any order
+and have descriptions and reasons, and in one of them the dates may contradict the labels.
