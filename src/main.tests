@@ -146,6 +146,13 @@ test "a changelog that isn't UTF-8 is refused" with scenarios {
   })
 }
 
+test "a stray carriage return doesn't hide a revert" with scenarios {
+  with_tool(() => {
+    write_file("log", example.text() + "fix #41 A typo\rrevert #12\n")
+    expect run_command("log fixes 3.0") == refused("log:26: a line break has to be LF or CR LF")
+  })
+}
+
 test "a mistake anywhere in the changelog stops every answer" with scenarios {
   command = each("fixes 1.8", "notes 1.8 1.9", "missing")
   (rows, message) = each(
