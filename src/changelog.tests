@@ -1,4 +1,5 @@
 import tasks
+import unicode
 import ./example
 
 test "every kind of row is read" {
@@ -96,6 +97,33 @@ test "nothing is named twice" {
 test "a name can't contain a control character" {
   row = each("release 1\0 2026-02-01", "line b\u{1b}", "line b from 1\0", "fix A\u{202e}")
   expect refusal("{opening}{row}") == "3: a name can't contain a control character"
+}
+
+fn chars_with(property: Str) -> List<Char> {
+  ranges = unicode.property_ranges(property) else panic("Unicode has that property")
+  var chars = List<Char>()
+  for range in ranges.chunks(2) {
+    for code in range[0]..=range[1] { chars.push(Char.of(u32(code)) else panic("it's a Char")) }
+  }
+
+  chars
+}
+
+fn spaces() -> List<Char> { chars_with("Space_Separator") + ['\t'] }
+
+fn line_breaks() -> List<Char> {
+  chars_with("White_Space").filter(char => not spaces().has(char))
+}
+
+test "no kind of line break makes one row of two" {
+  rows = example.text().lines().filter(row => not row.is_blank()).map(row => "{row}")
+  line_break = each(line_breaks().filter(char => char != '\n'))
+  count = each(1..rows.size)
+  (above, below) = (rows[..count].join("\n"), rows[count..].join("\n"))
+  expect refusal("{above}{line_break}{below}") == "{count}: a line break has to be LF or CR LF"
+
+  // Next to an LF, it hides nothing.
+  expect parse("{above}{line_break}\r\n{line_break}{below}") == parse(rows.join("\n"))
 }
 
 test "damaged input is read or refused, and never hangs" (position: u16, new_byte: u8?) {
