@@ -30,6 +30,7 @@ SPEC.md leaves these open. Each has the answer that the program gives today.
 - No label or line name may be declared twice, and a release may mention each fix only once.
 - Reverting a fix that the release doesn't inherit is refused. Applying one that it does is allowed.
 - A fix is shown with the description from the lowest release that gives one.
-- Control characters in a description or a reason are shown as U+FFFD.
+- Rows end with LF or CR LF. Any other line break inside a row is refused, even in a comment.
+- Other control characters in a description or a reason are shown as U+FFFD.
 - Times have no zone, and dates in the future are allowed.
 - A closed output pipe ends the program quietly, with exit code 141.

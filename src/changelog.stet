@@ -1,5 +1,6 @@
 // Reads a changelog as it's written. Ordering and linking its releases is history.stet's job.
 import printf
+import unicode
 import ./stamp { Stamp }
 
 // A release line, such as 1.x. Its first release builds on the one that `branch_point` labels.
@@ -30,7 +31,7 @@ pub fn parse(text: Str) -> List<Release> {
   var parser = Parser {}
   for index, row in text.lines() {
     parser.line_number = index + 1
-    parser.read_row(row.words().list())
+    parser.read_row(row)
   }
 
   parser.releases
@@ -46,7 +47,15 @@ type Parser {
   claim @releases.all_distinct(release => release.label)
   claim every release in @releases { @labels.has(release.label) and not release.label.has(0) }
 
-fn Parser.read_row(edit self, words: [Str]) {
+// Editors disagree on whether these end a row, and either guess could misread a fix or a revert.
+const ambiguous_breaks: [Char] = ['\r', '\u{b}', '\u{c}', '\u{85}', '\u{2028}', '\u{2029}']
+
+fn Parser.read_row(edit self, row: Str) {
+  if unicode.trim(row).chars.any(char => ambiguous_breaks.has(char)) {
+    fail @mistake("a line break has to be LF or CR LF")
+  }
+
+  words = unicode.trim(row).words().list()
   match words {
     [] => {}
     [first, ..] if first.starts_with("#") => {}
