@@ -153,6 +153,18 @@ test "a stray carriage return doesn't hide a revert" with scenarios {
   })
 }
 
+test "a character that can't be seen in a label doesn't hide a lost fix" with scenarios {
+  rows = "line a\nrelease 1.0 2026-01-01\nrelease 2.0 2026-02-01\nline b from 1.0\n"
+  with_tool(() => {
+    write_file("log", "{rows}release \u{a0}1.1 2026-03-01\nfix A")
+    expect run_command("log missing 2.0").exit_code == 1
+
+    write_file("log", "{rows}release \u{200b}1.1 2026-03-01\nfix A")
+    expect run_command("log missing 2.0")
+      == refused("log:5: a name can't contain an invisible character")
+  })
+}
+
 test "a mistake anywhere in the changelog stops every answer" with scenarios {
   command = each("fixes 1.8", "notes 1.8 1.9", "missing")
   (rows, message) = each(
