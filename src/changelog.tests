@@ -126,6 +126,22 @@ test "no kind of line break makes one row of two" {
   expect parse("{above}{line_break}\r\n{line_break}{below}") == parse(rows.join("\n"))
 }
 
+test "every kind of space reads the same" {
+  space = each(spaces())
+  gap = each("{space}", " {space}", "{space} ")
+  expect parse(example.text().replace(" ", gap)) == parse(example.text())
+}
+
+test "no name can contain an invisible character" {
+  row = each("line _", "line b from _", "release _ 2026-02-01", "fix _", "revert _ Why")
+  for char in chars_with("Default_Ignorable_Code_Point") {
+    kind = if char.is_unsafe_to_print() { "a control" } else { "an invisible" }
+    for name in ["{char}1.1", "1.{char}1", "1.1{char}"] {
+      expect refusal(opening + row.replace("_", name)) == "3: a name can't contain {kind} character"
+    }
+  }
+}
+
 test "damaged input is read or refused, and never hangs" (position: u16, new_byte: u8?) {
   var input = example.text().into_bytes()
   index = Int(position) % input.size
