@@ -26,7 +26,9 @@ SPEC.md leaves these open. Each has the answer that the program gives today.
 ## Other rules
 - Only the first mistake that's found in a changelog is reported, with its line number.
 - A changelog with no releases is refused. A line with no releases yet is ignored.
-- Labels, line names and ids are compared exactly, including case, and can't have control characters.
+- Labels, line names and ids are compared exactly, including case. They can't have control
+  characters, or invisible ones such as a zero-width space.
+- Any kind of space separates words, even a no-break space, and is shown as a plain one.
 - No label or line name may be declared twice, and a release may mention each fix only once.
 - Reverting a fix that the release doesn't inherit is refused. Applying one that it does is allowed.
 - A fix is shown with the description from the lowest release that gives one.

@@ -55,7 +55,7 @@ fn Parser.read_row(edit self, row: Str) {
     fail @mistake("a line break has to be LF or CR LF")
   }
 
-  words = unicode.trim(row).words().list()
+  words = unicode.words(row)
   match words {
     [] => {}
     [first, ..] if first.starts_with("#") => {}
@@ -105,6 +105,11 @@ fn Parser.checked_name(self, word: Str) -> Text {
 
   if word.chars.any(char => char.is_unsafe_to_print()) {
     fail @mistake("a name can't contain a control character")
+  }
+
+  // It would tell apart two ids that look the same, or move a label in the order.
+  if word.chars.any(char => unicode.is_default_ignorable(char)) {
+    fail @mistake("a name can't contain an invisible character")
   }
 
   word
