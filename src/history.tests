@@ -44,6 +44,16 @@ test "dates that contradict the labels are refused" {
     == "2: 2.0-rc1 sorts after 2.0 but came out earlier (2026-01-01, against 2026-02-01)"
 }
 
+test "a pre-release that sorts after its final release is refused on another line too" {
+  expect links([
+    "line main",
+    "release 1.9 2026-01-01",
+    "release 2.0 2026-03-01",
+    "line preview from 1.9",
+    "release 2.0-rc1 2026-02-01",
+  ]) == "5: 2.0-rc1 sorts after 2.0 but came out earlier (2026-02-01, against 2026-03-01)"
+}
+
 test "a line's releases of the same day need times" {
   expect links(["line a", "release 2.0-rc1 2026-01-01", "release 2.0 2026-01-01"])
     == "2: 2.0-rc1 sorts after 2.0 but has the same date; "
