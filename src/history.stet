@@ -11,6 +11,7 @@ pub type History { pub readonly releases: List<Release>, pub readonly bases: Lis
   }
   claim every at in 0..@bases.size { @bases[at] == declared_base(@releases, at) }
   claim is_sound(@releases)
+  claim not has_misplaced_prerelease(@releases)
 
 // A release's base is the one before it in its line. If there's none, it's the line's branch point.
 spec fn declared_base(releases: [Release], at: Int) -> Int? {
@@ -53,6 +54,20 @@ spec fn is_sound(releases: [Release]) -> Bool {
   every at in 0..releases.size { is_sound_at(releases, at) }
 }
 
+// As 2.0-rc1 does to 2.0. Another digit makes another number, so 1.10 adds no suffix to 1.1.
+spec fn adds_suffix(label: Str, stem: Str) -> Bool {
+  stem.size < label.size and label.slice(0, stem.size) == stem and not label[stem.size].is_digit()
+}
+
+// strverscmp puts a pre-release after its final release, so that upgrade would go unchecked.
+spec fn has_misplaced_prerelease(releases: [Release]) -> Bool {
+  any release in releases {
+    any final in releases {
+      adds_suffix(release.label, final.label) and release.stamp.is_before(final.stamp)
+    }
+  }
+}
+
 spec fn is_in_order(releases: [Release], ranking: Ranking) -> Bool {
   every high in 0..releases.size {
     every low in 0..high {
@@ -68,13 +83,13 @@ pub fn History.new(take releases: List<Release>) -> History {
     if succeeds and versions.answers_fit(ranking) { is_in_order(result.releases, ranking) }
   }
 
-  // The releases are accepted exactly if they're sound, once they're in order.
+  // Once sorted, they're accepted exactly if they're sound and no pre-release is misplaced.
   claim every ranking: Ranking {
     every sorted: List<Release> {
       if versions.answers_fit(ranking)
           and is_permutation(sorted, old releases)
           and is_in_order(sorted, ranking) {
-        succeeds == is_sound(sorted)
+        succeeds == (is_sound(sorted) and not has_misplaced_prerelease(sorted))
       }
     }
   }
