@@ -5,11 +5,13 @@ SPEC.md leaves these open. Each has the answer that the program gives today.
 
 - **What happens when the labels and the dates disagree?** The changelog is refused, since either
   guess could credit a release with a fix that it lacks. A release is compared with all that it was
-  built on, and with no others, because an old line is rightly patched after a newer one has come out.
+  built on, and with any whose label it adds a suffix to. It's compared with no others, because an
+  old line is rightly patched after a newer one has come out.
 - **What about two releases of one line on the same day?** Only their numbers would say which
   includes the other, so both need a time of day.
 - **What about pre-releases?** strverscmp puts `2.0-rc1` after `2.0`, so their dates disagree with
-  their labels and they're refused. `2.0-rc1` does come before `2.0.0`.
+  their labels and they're refused, on any line. `2.0-rc1` does come before `2.0.0`. If `2.0-rc1` and
+  `2.0` are on different lines and have the same date, with no times, `2.0-rc1` counts as the higher.
 - **Is a fix that was reverted on purpose still missing?** Yes, since an upgrade takes it away. The
   report says where it was reverted, and the exit code is the same as for a forgotten one.
 
@@ -29,6 +31,8 @@ SPEC.md leaves these open. Each has the answer that the program gives today.
 - Labels, line names and ids are compared exactly, including case. They can't have control
   characters, or invisible ones such as a zero-width space.
 - Any kind of space separates words, even a no-break space, and is shown as a plain one.
+- A suffix is any ending that doesn't start with a digit, so `1.1.1` adds one to `1.1`, and `1.10`
+  doesn't.
 - No label or line name may be declared twice, and a release may mention each fix only once.
 - Reverting a fix that the release doesn't inherit is refused. Applying one that it does is allowed.
 - A fix is shown with the description from the lowest release that gives one.

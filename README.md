@@ -64,8 +64,11 @@ An ID is one word, and has to be the same wherever that fix appears.
 Lines and their releases may be listed in any order. Labels are ordered by glibc's `strverscmp`, and
 each release is built on the one before it in its line, or else on the branch point. The changelog is
 refused unless each line's dates confirm that order, so two releases of a line on the same day need
-times. Nor may a release be dated before any that it was built on. `strverscmp` puts `2.0-rc1` after
-`2.0`, but before `2.0.0`, so label a pre-release with fewer numbers than its final release.
+times. Nor may a release be dated before any that it was built on.
+
+`strverscmp` puts `2.0-rc1` after `2.0`, so a label that adds a suffix to another can't be dated
+before it, whichever lines they're on. It does put `2.0-rc1` before `2.0.0`, so label a pre-release
+with fewer numbers than its final release.
 
 ## What's proved
 
@@ -75,7 +78,8 @@ These hold for any list of releases, once it's been read:
   it has one.
 - The sorted releases are accepted exactly if each is dated after the one before it in its line, each
   branch point is a release that's lower than its line's first, and no release is dated before any
-  that it was built on. Their reverts are accepted exactly if each has an inherited fix to undo.
+  that it was built on, or any whose label it adds a suffix to. Their reverts are accepted exactly if
+  each has an inherited fix to undo.
 - A release has exactly the fixes that it applies, and those that it inherits and doesn't revert. So
   a higher version number alone never gives it one, and a reverted fix stays out of every release
   that's built on the revert until it's reapplied.

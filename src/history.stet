@@ -76,8 +76,8 @@ spec fn is_in_order(releases: [Release], ranking: Ranking) -> Bool {
   }
 }
 
-// No two of the releases may have the same label.
 pub fn History.new(take releases: List<Release>) -> History {
+  proved require releases.all_distinct(release => release.label)
   claim if succeeds { is_permutation(result.releases, old releases) }
   claim every ranking: Ranking {
     if succeeds and versions.answers_fit(ranking) { is_in_order(result.releases, ranking) }
@@ -108,6 +108,7 @@ pub fn History.new(take releases: List<Release>) -> History {
   }
 
   bases = find_bases(releases)
+  check_suffixes(releases)
   History { releases, bases }
 }
 
@@ -207,17 +208,59 @@ proof fn a_later_stamp_predates_less(early: Stamp, late: Stamp, releases: [Relea
 }
 
 fn check_succession(previous: Release, release: Release) {
-  if previous.stamp.is_before(release.stamp) { return }
+  if not previous.stamp.is_before(release.stamp) { fail out_of_order(previous, release) }
+}
 
-  problem = if release.stamp.is_before(previous.stamp) {
-    "came out earlier ({release.stamp}, against {previous.stamp})"
+// Across lines, a lower label may have a later date, as when an old line is patched. That doesn't
+// explain 2.0 coming out after 2.0-rc1.
+fn check_suffixes(releases: [Release]) {
+  proved require releases.all_distinct(release => release.label)
+  claim fails == has_misplaced_prerelease(releases)
+
+  var positions = Map<Text, Int>(), label_sizes = Set<Int>()
+  for at, release in releases {
+    invariant every label, done in positions { 0 <= done < at and releases[done].label == label }
+    invariant every done in 0..at {
+      positions.get(releases[done].label) == done and label_sizes.has(releases[done].label.size)
+    }
+
+    positions[release.label] = at
+    label_sizes.add(release.label.size)
+  }
+
+  for release in releases {
+    for size in label_sizes {
+      invariant every other in releases {
+        if adds_suffix(release.label, other.label) and release.stamp.is_before(other.stamp) {
+          _rest.has(other.label.size)
+        }
+      }
+
+      stem = stem_of(release.label, size) else continue
+      if positions.get(stem) is some(final) and release.stamp.is_before(releases[final].stamp) {
+        prove adds_suffix(release.label, releases[final].label)
+        fail out_of_order(releases[final], release)
+      }
+    }
+  }
+}
+
+// Returns a label's first `size` bytes, if the rest is a suffix.
+fn stem_of(label: Str, size: Int) -> Str? {
+  next = try label.get(size)
+  if next.is_digit() { none } else { label.slice(0, size) }
+}
+
+fn out_of_order(lower: Release, release: Release) -> Mistake {
+  problem = if release.stamp.is_before(lower.stamp) {
+    "came out earlier ({release.stamp}, against {lower.stamp})"
   } else {
     "has the same date; give both a time that shows their order, like {release.stamp.date}T14:30"
   }
 
-  fail Mistake {
+  Mistake {
     line_number: release.line_number,
-    message: "{release.label} sorts after {previous.label} but {problem}",
+    message: "{release.label} sorts after {lower.label} but {problem}",
   }
 }
 

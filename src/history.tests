@@ -54,6 +54,22 @@ test "a pre-release that sorts after its final release is refused on another lin
   ]) == "5: 2.0-rc1 sorts after 2.0 but came out earlier (2026-02-01, against 2026-03-01)"
 }
 
+fn on_two_lines(lower: Str, higher: Str, higher_date: Str) -> Text {
+  links(["line a", "release {lower} 2026-02-01", "line b", "release {higher} {higher_date}"])
+}
+
+test "a label with a suffix is refused only if it came out before the bare label" {
+  label = each("2.0-rc1", "2.0b1", "2.0.dev1", "2.0~1", "2.0β")
+  expect on_two_lines("2.0", label, "2026-01-31")
+    == "4: {label} sorts after 2.0 but came out earlier (2026-01-31, against 2026-02-01)"
+  expect on_two_lines("2.0", label, each("2026-02-01", "9999-12-31")) == "2.0 {label}"
+}
+
+test "a label that only begins like another may come out before it" {
+  (lower, higher) = each(("1.1", "1.10"), ("1.1", "1.10-rc1"), ("1.9", "2.0-rc1"), ("1a", "1β"))
+  expect on_two_lines(lower, higher, "2026-01-31") == "{lower} {higher}"
+}
+
 test "a line's releases of the same day need times" {
   expect links(["line a", "release 2.0-rc1 2026-01-01", "release 2.0 2026-01-01"])
     == "2: 2.0-rc1 sorts after 2.0 but has the same date; "
