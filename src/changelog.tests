@@ -81,6 +81,12 @@ test "a malformed row is refused" {
     == "2: 2026-02-30 isn't a date like 2026-03-01 or 2026-03-01T14:30"
 }
 
+test "no part of a row is silently dropped" {
+  expect refusal("{opening}release 1.1 2026-02-01 fix A") == "3: expected `release LABEL DATE`"
+  expect refusal("line a from 1.0 1.1") == "1: expected `line NAME` or `line NAME from RELEASE`"
+  expect refusal("{opening}revert#12") == "3: expected `line`, `release`, `fix` or `revert`"
+}
+
 test "a row that's out of place is refused" {
   expect refusal("release 1.0 2026-01-10") == "1: a release needs a `line` above it"
   expect refusal("fix A") == "1: a fix needs a `release` above it, in the same line"
