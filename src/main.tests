@@ -165,6 +165,74 @@ test "a character that can't be seen in a label doesn't hide a lost fix" with sc
   })
 }
 
+test "a second id on a row isn't taken for a description" with scenarios {
+  with_tool(() => {
+    write_file(
+      "log",
+      """
+        line main
+        release 1.0 2026-02-14
+          fix #15 Slow listing
+          fix #16 Wrong sizes
+        release 1.1 2026-06-02
+          revert #15 #16
+        release 1.2 2026-06-03
+          fix #15
+        """,
+    )
+    expect run_command("log missing")
+      == refused("log:6: `#16` looks like a second id after `#15`; each fix needs its own row")
+
+    write_file(
+      "log",
+      """
+        line 1.x
+        release 1.0 2026-02-14
+        release 1.1 2026-06-02
+          fix CVE-2026-1701 CVE-2026-88, both in the unpacker
+        line 2.x from 1.0
+        release 2.0 2026-06-03
+          fix CVE-2026-1701
+        """,
+    )
+    expect run_command("log notes 1.1 2.0") == refused(
+      "log:4: `CVE-2026-88,` looks like a second id after `CVE-2026-1701`; "
+        + "each fix needs its own row"
+    )
+  })
+}
+
+test "two ids with a comma between them aren't taken for one" with scenarios {
+  with_tool(() => {
+    write_file("log", "line main\nrelease 1.0 2026-02-14\n  fix #15,#16 Slow listing\n")
+    expect run_command("log fixes 1.0")
+      == refused("log:3: the id `#15,#16` has a comma; each fix needs its own row")
+  })
+}
+
+test "a description may mention another fix, and any word is an id" with scenarios {
+  with_tool(() => {
+    write_file(
+      "log",
+      """
+        line main
+        release 1.0 2026-02-14
+          fix #16 Crash since #15
+          fix #17 CVE-2026-9 in the unpacker
+          fix A A slow start
+          fix zip-slip
+        """,
+    )
+    expect run_command("log fixes 1.0") == printed("""
+      1.0 has 4 fixes:
+        #16  Crash since #15
+        #17  CVE-2026-9 in the unpacker
+        A  A slow start
+        zip-slip
+      """)
+  })
+}
+
 test "a mistake anywhere in the changelog stops every answer" with scenarios {
   command = each("fixes 1.8", "notes 1.8 1.9", "missing")
   (rows, message) = each(
