@@ -100,6 +100,61 @@ test "nothing is named twice" {
   expect refusal("{opening}fix A\nrevert A") == "4: 1.0 already mentions A"
 }
 
+// Ways to write an id, with _ for a number. Only ids of the same form look alike.
+const id_forms: [Str] = ["#_", "_", "_.", "GH-_", "gh-_", "CVE-_-_", "CVE-_", "№_", "#_٣", "_a"]
+
+fn id_in(form: Str, number: u64) -> Text { form.replace("_", "{number}") }
+
+test "no list of ids is read as one fix" (first: u64, second: u64) {
+  for form in id_forms {
+    (one, other) = (id_in(form, first), id_in(form, second))
+    lists: List<(Text, Text)> = [
+      ("{one} {other}", "`{other}` looks like a second id after `{one}`"),
+      ("{one} {other}, Why", "`{other},` looks like a second id after `{one}`"),
+      ("{one} ,{other}", "`,{other}` looks like a second id after `{one}`"),
+      ("{one}, {other} Why", "`{other}` looks like a second id after `{one},`"),
+      ("{one},{other}", "the id `{one},{other}` has a comma"),
+      ("{one}, and {other}", "the id `{one},` has a comma"),
+      ("zip-slip,{other} Why", "the id `zip-slip,{other}` has a comma"),
+    ]
+    for action in Action.all {
+      for (ids, problem) in lists {
+        expect refusal("{opening}{action.name} {ids}") == "3: {problem}; each fix needs its own row"
+      }
+    }
+  }
+}
+
+fn expect_one_change(id: Str, note: Str) {
+  for action in Action.all {
+    changes = parse("{opening}{action.name} {id} {note}")[0].changes
+    expect changes.size == 1 and changes.get(id) == Change { action, note, line_number: 3 }
+  }
+}
+
+test "an id of another form, or in a later word, is part of the note" (first: u64, second: u64) {
+  for form in id_forms {
+    id = id_in(form, first)
+    expect_one_change(id, "and {id_in(form, second)}")
+    for other in id_forms {
+      if other != form { expect_one_change(id, "{id_in(other, second)}, again") }
+    }
+  }
+}
+
+test "two words look alike only if each has a digit from 0 to 9" {
+  (id, note) = each(("A", "A"), ("A1", "A"), ("A", "A1"), ("15", ","), ("#٣", "#٣"))
+  expect_one_change(id, note)
+}
+
+test "it doesn't matter where an id's digits and commas are" {
+  expect refusal("{opening}fix 1ab a,2b3")
+    == "3: `a,2b3` looks like a second id after `1ab`; each fix needs its own row"
+
+  id = each(",", ",A", "A,B")
+  expect refusal("{opening}fix {id}") == "3: the id `{id}` has a comma; each fix needs its own row"
+}
+
 test "a name can't contain a control character" {
   row = each("release 1\0 2026-02-01", "line b\u{1b}", "line b from 1\0", "fix A\u{202e}")
   expect refusal("{opening}{row}") == "3: a name can't contain a control character"
