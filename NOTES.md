@@ -17,8 +17,6 @@ SPEC.md leaves these open. Each has the answer that the program gives today.
 - **What about labels in mixed styles?** strverscmp puts `v1.10` after `2.0`. If the dates don't rule
   that out, it's accepted, and `missing 2.0` doesn't check an upgrade from `v1.10`. The alternative is
   to refuse labels that differ before their first digit.
-- **Should an id have a set form?** Any first word is the id. So `revert #15 #16` reverts only #15,
-  and `fix crash on load` and `fix crash on save` are one fix. A set form could refuse both.
 - **How large can a changelog be?** There's no limit, but `missing --all` grows with the releases
   squared times the lost fixes. It takes under a second for 500 releases, and about 20 for 2,000
   with 900 lost fixes. Sharing its work between releases would speed it up.

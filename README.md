@@ -59,7 +59,12 @@ start with `#` are ignored.
 | `fix ID [DESCRIPTION]` | The release above applies a fix, carries it over or reapplies it. |
 | `revert ID [REASON]` | The release above takes a fix out. |
 
-An ID is one word, and has to be the same wherever that fix appears.
+An ID is one word, and has to be the same wherever that fix appears. Each fix needs its own row, so a
+row is refused if its ID has a comma, or if the next word looks like the ID, as in `revert #15 #16`.
+Two words look alike if each has a digit (0 to 9), and they're equal without their digits and commas.
+
+Otherwise any word is an ID, and later words aren't looked at. So `fix #15 and #16` is only #15, and
+`fix crash on load` and `fix crash on save` are one fix.
 
 Lines and their releases may be listed in any order. Labels are ordered by glibc's `strverscmp`, and
 each release is built on the one before it in its line, or else on the branch point. The changelog is

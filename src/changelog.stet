@@ -90,6 +90,7 @@ fn Parser.add_change(edit self, action: Action, id: Str, note_words: [Str]) {
   }
 
   fix = @checked_name(id)
+  @check_single_id(id, note_words)
   last = @releases.size - 1
   if @releases[last].changes.has(fix) {
     fail @mistake("{@releases[last].label} already mentions {fix}")
@@ -97,6 +98,26 @@ fn Parser.add_change(edit self, action: Action, id: Str, note_words: [Str]) {
 
   note = printf.replace_control_chars(note_words.join(" "))
   @releases[last].changes[fix] = Change { action, note, line_number: @line_number }
+}
+
+// A second id would pass for part of the first or of the note, and its fix would go untracked.
+fn Parser.check_single_id(self, id: Str, note_words: [Str]) {
+  advice = "each fix needs its own row"
+  if note_words is [next, ..] and look_alike(id, next) {
+    fail @mistake("`{next}` looks like a second id after `{id}`; {advice}")
+  }
+
+  if id.has(',') { fail @mistake("the id `{id}` has a comma; {advice}") }
+}
+
+fn look_alike(one: Str, other: Str) -> Bool {
+  has_digit(one) and has_digit(other) and id_form(one) == id_form(other)
+}
+
+fn has_digit(word: Str) -> Bool { word.bytes.any(byte => byte.is_digit()) }
+
+fn id_form(word: Str) -> List<u8> {
+  word.bytes.filter(byte => not byte.is_digit() and byte != ',')
 }
 
 // Names are printed as they are, and labels are passed to C, which would stop at a zero byte.
