@@ -233,6 +233,49 @@ test "a description may mention another fix, and any word is an id" with scenari
   })
 }
 
+test "a label in another style doesn't hide a lost fix" with scenarios {
+  with_tool(() => {
+    write_file(
+      "log",
+      """
+        line 1.x
+        release 1.9 2026-02-14
+        release v1.10 2026-06-02
+          fix #31 Wrong times
+        line 2.x from 1.9
+        release 2.0 2026-07-01
+        """,
+    )
+    expect run_command("log missing") == refused(
+      "log:3: v1.10 isn't in the style of 1.9; "
+        + "give every label the same text before its first digit, or give none a digit"
+    )
+
+    write_file(
+      "log",
+      """
+        line 1.x
+        release v1.9 2026-02-14
+        release v1.10 2026-06-02
+          fix #31 Wrong times
+        line main from v1.9
+        release v2.0 2026-07-01
+        """,
+    )
+    expect run_command("log missing") == printed(
+      """
+        v1.10 is missing no fixes.
+
+        v2.0 is missing 1 fix:
+          #31  Wrong times
+            never carried into v2.0
+            lost by upgrading from v1.10
+        """,
+      exit_code: 1,
+    )
+  })
+}
+
 test "a mistake anywhere in the changelog stops every answer" with scenarios {
   command = each("fixes 1.8", "notes 1.8 1.9", "missing")
   (rows, message) = each(
