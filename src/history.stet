@@ -11,6 +11,7 @@ pub type History { pub readonly releases: List<Release>, pub readonly bases: Lis
   }
   claim every at in 0..@bases.size { @bases[at] == declared_base(@releases, at) }
   claim is_sound(@releases)
+  claim has_one_style(@releases)
   claim not has_misplaced_prerelease(@releases)
 
 // A release's base is the one before it in its line. If there's none, it's the line's branch point.
@@ -54,6 +55,25 @@ spec fn is_sound(releases: [Release]) -> Bool {
   every at in 0..releases.size { is_sound_at(releases, at) }
 }
 
+spec fn has_first_digit_at(label: [u8], at: Int) -> Bool {
+  0 <= at < label.size and every index in 0..=at { label[index].is_digit() == (index == at) }
+}
+
+// Two labels have the same text before their first digits, or neither has a digit.
+spec fn share_a_style(one: [u8], other: [u8]) -> Bool {
+  if not one.any(byte => byte.is_digit()) { return not other.any(byte => byte.is_digit()) }
+  any at in 0..one.size {
+    has_first_digit_at(one, at) and has_first_digit_at(other, at) and one[..at] == other[..at]
+  }
+}
+
+// strverscmp puts v1.10 after 2.0, so that upgrade would go unchecked.
+spec fn has_one_style(releases: [Release]) -> Bool {
+  every one in releases {
+    every other in releases { share_a_style(one.label, other.label) }
+  }
+}
+
 // As 2.0-rc1 does to 2.0. Another digit makes another number, so 1.10 adds no suffix to 1.1.
 spec fn adds_suffix(label: Str, stem: Str) -> Bool {
   stem.size < label.size and label.slice(0, stem.size) == stem and not label[stem.size].is_digit()
@@ -83,13 +103,15 @@ pub fn History.new(take releases: List<Release>) -> History {
     if succeeds and versions.answers_fit(ranking) { is_in_order(result.releases, ranking) }
   }
 
-  // Once sorted, they're accepted exactly if they're sound and no pre-release is misplaced.
+  // Once sorted, they're accepted exactly if they're sound, in one style, and no pre-release is
+  // misplaced.
   claim every ranking: Ranking {
     every sorted: List<Release> {
       if versions.answers_fit(ranking)
           and is_permutation(sorted, old releases)
           and is_in_order(sorted, ranking) {
-        succeeds == (is_sound(sorted) and not has_misplaced_prerelease(sorted))
+        succeeds
+          == (is_sound(sorted) and has_one_style(sorted) and not has_misplaced_prerelease(sorted))
       }
     }
   }
