@@ -14,9 +14,6 @@ SPEC.md leaves these open. Each has the answer that the program gives today.
   `2.0` are on different lines and have the same date, with no times, `2.0-rc1` counts as the higher.
 - **Is a fix that was reverted on purpose still missing?** Yes, since an upgrade takes it away. The
   report says where it was reverted, and the exit code is the same as for a forgotten one.
-- **What about labels in mixed styles?** strverscmp puts `v1.10` after `2.0`. If the dates don't rule
-  that out, it's accepted, and `missing 2.0` doesn't check an upgrade from `v1.10`. The alternative is
-  to refuse labels that differ before their first digit.
 - **How large can a changelog be?** There's no limit, but `missing --all` grows with the releases
   squared times the lost fixes. It takes under a second for 500 releases, and about 20 for 2,000
   with 900 lost fixes. Sharing its work between releases would speed it up.
@@ -30,6 +27,7 @@ SPEC.md leaves these open. Each has the answer that the program gives today.
 4. When I ask what a release is missing, I hear of every upgrade to it that takes a fix away, and
    of no other.
 5. No answer comes from a changelog whose dates contradict the order of its labels.
+6. No answer comes from a changelog whose labels mix styles.
 
 ## Other rules
 - Only the first mistake that's found in a changelog is reported, with its line number.

@@ -71,6 +71,10 @@ each release is built on the one before it in its line, or else on the branch po
 refused unless each line's dates confirm that order, so two releases of a line on the same day need
 times. Nor may a release be dated before any that it was built on.
 
+`strverscmp` puts `v1.10` after `2.0`, so every label has to be in the style of the file's first. A
+label's style is the exact text before its first digit (0 to 9), so `2.0`, `v2.0` and `V2.0` all
+differ. Labels with no digit, such as code names, share one further style. Line names have no style.
+
 `strverscmp` puts `2.0-rc1` after `2.0`, so a label that adds a suffix to another can't be dated
 before it, whichever lines they're on. It does put `2.0-rc1` before `2.0.0`, so label a pre-release
 with fewer numbers than its final release.

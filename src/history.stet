@@ -116,6 +116,7 @@ pub fn History.new(take releases: List<Release>) -> History {
     }
   }
 
+  check_styles(releases)
   sort_by_label(edit releases)
   prove every ranking: Ranking {
     every sorted: List<Release> {
@@ -146,6 +147,20 @@ pub fn History.has_release(self, at: Int) -> Bool { 0 <= at < @releases.size }
 pub fn History.find(self, label: Str) -> Int? {
   @releases.find_where(release => release.label == label)
 }
+
+// This comes before the sort, so that the file's first release sets the style.
+fn check_styles(releases: [Release]) {
+  claim succeeds == has_one_style(releases)
+
+  first = releases.first() else return
+  style = style_of(first.label)
+  for release in releases {
+    if style_of(release.label) != style { fail out_of_style(first, release) }
+  }
+}
+
+// Returns the text before the first digit. With no digit it's none, which is a style of its own.
+fn style_of(label: [u8]) -> [u8]? { label[..try label.find_where(byte => byte.is_digit())] }
 
 fn sort_by_label(edit releases: List<Release>) {
   claim is_permutation(releases, old releases)
@@ -271,6 +286,14 @@ fn check_suffixes(releases: [Release]) {
 fn stem_of(label: Str, size: Int) -> Str? {
   next = try label.get(size)
   if next.is_digit() { none } else { label.slice(0, size) }
+}
+
+fn out_of_style(first: Release, release: Release) -> Mistake {
+  advice = "give every label the same text before its first digit, or give none a digit"
+  Mistake {
+    line_number: release.line_number,
+    message: "{release.label} isn't in the style of {first.label}; {advice}",
+  }
 }
 
 fn out_of_order(lower: Release, release: Release) -> Mistake {
