@@ -1,6 +1,6 @@
 // Works out which fixes a release contains.
 import ./changelog { Action, Mistake }
-import ./history { History, predates }
+import ./history { History, descends, predates }
 
 spec fn does(history: History, at: Int, action: Action, fix: Str) -> Bool {
   0 <= at < history.releases.size
@@ -22,18 +22,9 @@ pub spec fn contains(history: History, at: Int, fix: Str) -> Bool {
   history.bases[at] is some(base) and contains(history, base, fix)
 }
 
-// Whether `at` is `ancestor`, or was built on it through any number of releases.
-spec fn descends(history: History, at: Int, ancestor: Int) -> Bool {
-  claim if result { 0 <= ancestor <= at }
-  decreases max(at, 0)
-
-  0 <= at < history.releases.size
-    and (at == ancestor or history.bases[at] is some(base) and descends(history, base, ancestor))
-}
-
 pub proof fn a_higher_version_is_no_proof(history: History, at: Int, fix: Str) {
   require every other in 0..=at {
-    if descends(history, at, other) { not does(history, other, :fix, fix) }
+    if descends(history.releases, at, other) { not does(history, other, :fix, fix) }
   }
 
   claim not contains(history, at, fix)
@@ -45,9 +36,9 @@ pub proof fn a_higher_version_is_no_proof(history: History, at: Int, fix: Str) {
 }
 
 pub proof fn a_reverted_fix_stays_absent(history: History, reverter: Int, at: Int, fix: Str) {
-  require does(history, reverter, :revert, fix), descends(history, at, reverter)
+  require does(history, reverter, :revert, fix), descends(history.releases, at, reverter)
   require every other in reverter + 1..=at {
-    if descends(history, at, other) { not does(history, other, :fix, fix) }
+    if descends(history.releases, at, other) { not does(history, other, :fix, fix) }
   }
 
   claim not contains(history, at, fix)
@@ -60,14 +51,14 @@ pub proof fn a_reverted_fix_stays_absent(history: History, reverter: Int, at: In
 
 // No release is credited with the fixes of one that came out after it.
 pub proof fn nothing_builds_on_a_later_release(history: History, at: Int, ancestor: Int) {
-  require descends(history, at, ancestor)
+  require descends(history.releases, at, ancestor)
   claim not history.releases[at].stamp.is_before(history.releases[ancestor].stamp)
 
   predates_covers_every_ancestor(history, at, at, ancestor)
 }
 
 proof fn predates_covers_every_ancestor(history: History, release: Int, at: Int, ancestor: Int) {
-  require history.has_release(release), descends(history, at, ancestor)
+  require history.has_release(release), descends(history.releases, at, ancestor)
   require not predates(history.releases[release].stamp, history.releases, at)
   claim not history.releases[release].stamp.is_before(history.releases[ancestor].stamp)
   decreases max(at, 0)
@@ -113,19 +104,19 @@ pub fn last_mention(history: History, at: Int, fix: Str) -> Int? {
 
   // What's found is in the release's own past, and nothing there mentions the fix after it.
   claim if result is some(found) {
-    descends(history, at, found) and mentions(history, found, fix)
+    descends(history.releases, at, found) and mentions(history, found, fix)
   }
 
   claim every other in 0..=at {
-    if descends(history, at, other) and mentions(history, other, fix) {
-      result is some(found) and descends(history, found, other)
+    if descends(history.releases, at, other) and mentions(history, other, fix) {
+      result is some(found) and descends(history.releases, found, other)
     }
   }
 
   // Nobody is told that a fix was never carried into a release whose past had it.
   claim if result is none {
     every other in 0..=at {
-      if descends(history, at, other) { not contains(history, other, fix) }
+      if descends(history.releases, at, other) { not contains(history, other, fix) }
     }
   }
 
@@ -133,11 +124,11 @@ pub fn last_mention(history: History, at: Int, fix: Str) -> Int? {
   while not history.releases[current].changes.has(fix) {
     invariant contains(history, current, fix) == contains(history, at, fix)
     invariant every other in 0..=current {
-      descends(history, at, other) == descends(history, current, other)
+      descends(history.releases, at, other) == descends(history.releases, current, other)
     }
 
     invariant every other in current + 1..=at {
-      if descends(history, at, other) {
+      if descends(history.releases, at, other) {
         not mentions(history, other, fix)
           and contains(history, other, fix) == contains(history, at, fix)
       }

@@ -23,6 +23,16 @@ spec fn declared_base(releases: [Release], at: Int) -> Int? {
     else releases[..at].find_where(other => other.label == line.branch_point)
 }
 
+// Whether `at` is `ancestor`, or was built on it through any number of releases.
+pub spec fn descends(releases: [Release], at: Int, ancestor: Int) -> Bool {
+  claim if result { 0 <= ancestor <= at }
+  decreases max(at, 0)
+
+  0 <= at < releases.size
+    and (at == ancestor
+      or declared_base(releases, at) is some(base) and descends(releases, base, ancestor))
+}
+
 // Within a line, the dates have to confirm the labels. A branch point is named outright, so there
 // they only mustn't contradict it.
 spec fn dates_agree(base: Release, release: Release) -> Bool {
