@@ -276,6 +276,22 @@ test "a label in another style doesn't hide a lost fix" with scenarios {
   })
 }
 
+test "a pre-release on the day of its final release doesn't hide a lost fix" with scenarios {
+  rows = "line main\nrelease 1.9 2026-02-14\nrelease 2.0 2026-06-02\n"
+  fix = "  fix #31 Wrong times\n"
+  with_tool(() => {
+    write_file("log", "{rows}line rc from 1.9\nrelease 2.0-rc1 2026-06-02\n{fix}")
+    expect run_command("log missing") == refused(
+      "log:5: 2.0-rc1 sorts after 2.0 but has the same date; "
+        + "give both a time that shows their order, like 2026-06-02T14:30"
+    )
+
+    write_file("log", "{rows}line 2.0.x from 2.0\nrelease 2.0.1 2026-06-02\n{fix}")
+    expect run_command("log missing")
+      == printed("2.0 is missing no fixes.\n\n2.0.1 is missing no fixes.")
+  })
+}
+
 test "a mistake anywhere in the changelog stops every answer" with scenarios {
   command = each("fixes 1.8", "notes 1.8 1.9", "missing")
   (rows, message) = each(
