@@ -89,11 +89,20 @@ spec fn adds_suffix(label: Str, stem: Str) -> Bool {
   stem.size < label.size and label.slice(0, stem.size) == stem and not label[stem.size].is_digit()
 }
 
-// strverscmp puts a pre-release after its final release, so that upgrade would go unchecked.
+// Whether the dates, or what was built on what, put the release `at` after `other`.
+spec fn is_known_to_follow(releases: [Release], at: Int, other: Int) -> Bool {
+  require 0 <= at < releases.size, 0 <= other < releases.size
+
+  releases[other].stamp.is_before(releases[at].stamp) or descends(releases, at, other)
+}
+
+// strverscmp puts a pre-release after its final release, so that upgrade would go unchecked. Any
+// label with a suffix may be one, unless it's known to follow the bare label.
 spec fn has_misplaced_prerelease(releases: [Release]) -> Bool {
-  any release in releases {
-    any final in releases {
-      adds_suffix(release.label, final.label) and release.stamp.is_before(final.stamp)
+  any at in 0..releases.size {
+    any final in 0..releases.size {
+      adds_suffix(releases[at].label, releases[final].label)
+        and not is_known_to_follow(releases, at, final)
     }
   }
 }

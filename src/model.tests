@@ -42,8 +42,16 @@ data Shipped {
   entry: Text,
 }
 
+// Plain text order would put 10 before 9.
+fn plain_label(number: Int) -> Text { "{number / 4 + 9}.{number % 4 + 9}" }
+
+// Every fourth label is bare, and the next three add a suffix to it.
+const suffixes: [Str] = ["", "-rc1", ".9", ".10"]
+
+fn suffixed_label(number: Int) -> Text { "{number / 4 + 9}{suffixes[number % 4]}" }
+
 // Returns the releases in version order, which isn't the order of their dates.
-fn act_out(steps: [Step], dates: [When]) -> List<Shipped> {
+fn act_out(steps: [Step], dates: [When], label_of: fn(Int) -> Text) -> List<Shipped> {
   var shipped = List<Shipped>()
   for index, step in steps {
     var base = on_branch(shipped, step.branch).pop(), heading = ""
@@ -55,7 +63,7 @@ fn act_out(steps: [Step], dates: [When]) -> List<Shipped> {
 
     var number = (base?.number else 0) + Int(step.skip)
     while shipped.any(release => release.number == number) { number += 1 }
-    label = "{number / 4 + 9}.{number % 4 + 9}"  // Plain text order would put 10 before 9.
+    label = label_of(number)
 
     var source = base?.source else Source {}
     when = dates[index]
@@ -208,37 +216,56 @@ fn Shipped.date_mistake(self) -> (Text, Text)? {
   if not @heading.is_empty() {
     (later, when) = try @past.first_where(((_, other)) => @when.is_surely_before(other))
     subject = if later == base { "it" } else { "it builds on {later}, which" }
-    return (@heading, "can't branch from {base}: {subject} came out later, on {when.written()}")
+    reason = "{subject} came out later, on {when.written()}"
+    return (@heading, "{@label} can't branch from {base}: {reason}")
   }
 
-  if base_when.is_surely_before(@when) { return none }
-  problem = if @when.is_surely_before(base_when) {
-    "came out earlier ({@when.written()}, against {base_when.written()})"
+  if base_when.is_surely_before(@when) { none } else { @out_of_order(base, base_when) }
+}
+
+// Returns the same, if nothing puts a release after the one whose label it adds a suffix to.
+fn Shipped.suffix_mistake(self, shipped: [Shipped]) -> (Text, Text)? {
+  bare = try shipped.first_where(other => suffixes[1..].any(end => other.label + end == @label))
+  if bare.when.is_surely_before(@when) or @past.has((bare.label, bare.when)) { return none }
+  @out_of_order(bare.label, bare.when)
+}
+
+fn Shipped.out_of_order(self, lower: Str, lower_when: When) -> (Text, Text) {
+  problem = if @when.is_surely_before(lower_when) {
+    "came out earlier ({@when.written()}, against {lower_when.written()})"
   } else {
     "has the same date; give both a time that shows their order, like {@when.year}-01-01T14:30"
   }
 
-  (@entry, "sorts after {base} but {problem}")
+  (@entry, "{@label} sorts after {lower} but {problem}")
 }
 
 fn expected_refusal(shipped: [Shipped], log: Str) -> CommandResult? {
-  for release in shipped {
-    (row, message) = release.date_mistake() else continue
-    line_number = log.cut_text(row).0.count("\n") + 1
-    stderr = "lost-fixes: log:{line_number}: {release.label} {message}\n"
-    return CommandResult { exit_code: 2, stderr }
-  }
-
-  none
+  mistakes = shipped.filter_map(release => release.date_mistake())
+    + shipped.filter_map(release => release.suffix_mistake(shipped))
+  (row, message) = try mistakes.first()
+  line_number = log.cut_text(row).0.count("\n") + 1
+  CommandResult { exit_code: 2, stderr: "lost-fixes: log:{line_number}: {message}\n" }
 }
 
 type Steps = List<Step> where 1 <= it.size <= 12
 
 test "every command agrees with the sources" (steps: Steps, from: u8, to: u8) with scenarios {
-  shipped = act_out(steps, List.filled_by(steps.size, index => When { year: 2000 + index }))
+  dates = List.filled_by(steps.size, index => When { year: 2000 + index })
+  shipped = act_out(steps, dates, plain_label)
   scenarios.run(program.main, autostart: false, files: [("log", write_changelog(shipped))], () => {
     for (command, answer) in expected_answers(shipped, from, to) {
       expect run_command("log {command}") == answer
+    }
+  })
+}
+
+fn expect_answers_or_refusal(shipped: [Shipped], from: u8, to: u8) {
+  log = write_changelog(shipped)
+  refusal = expected_refusal(shipped, log)
+  scenarios.run(program.main, autostart: false, files: [("log", log)], () => {
+    for (command, answer) in expected_answers(shipped, from, to) {
+      expect run_command("log {command}") == (refusal else answer)
     }
   })
 }
@@ -260,12 +287,22 @@ test "any dates give the right answers or the right refusal" (
     dates.push(When { year, hour: drift.hour })
   }
 
-  shipped = act_out(steps, dates)
-  log = write_changelog(shipped)
-  refusal = expected_refusal(shipped, log)
-  scenarios.run(program.main, autostart: false, files: [("log", log)], () => {
-    for (command, answer) in expected_answers(shipped, from, to) {
-      expect run_command("log {command}") == (refusal else answer)
-    }
-  })
+  expect_answers_or_refusal(act_out(steps, dates, plain_label), from, to)
+}
+
+// A line starts on the day of the step before, so that only releases of different lines tie.
+test "labels with suffixes give the right answers or the right refusal" (
+  steps: Steps,
+  hours: [Hour?; 12],
+  from: u8,
+  to: u8,
+) with scenarios {
+  var dates = List<When>(), year = 2000
+  for index, step in steps {
+    if steps[..index].any(earlier => earlier.branch == step.branch) { year += 1 }
+    dates.push(When { year, hour: hours[index] })
+  }
+
+  close_steps = steps.map(step => Step { ..step, skip: step.skip % 3 })
+  expect_answers_or_refusal(act_out(close_steps, dates, suffixed_label), from, to)
 }
