@@ -9,9 +9,6 @@ SPEC.md leaves these open. Each has the answer that the program gives today.
   old line is rightly patched after a newer one has come out.
 - **What about two releases of one line on the same day?** Only their numbers would say which
   includes the other, so both need a time of day.
-- **What about pre-releases?** strverscmp puts `2.0-rc1` after `2.0`, so their dates disagree with
-  their labels and they're refused, on any line. `2.0-rc1` does come before `2.0.0`. If `2.0-rc1` and
-  `2.0` are on different lines and have the same date, with no times, `2.0-rc1` counts as the higher.
 - **Is a fix that was reverted on purpose still missing?** Yes, since an upgrade takes it away. The
   report says where it was reverted, and the exit code is the same as for a forgotten one.
 - **How large can a changelog be?** There's no limit, but `missing --all` grows with the releases
@@ -28,6 +25,8 @@ SPEC.md leaves these open. Each has the answer that the program gives today.
    of no other.
 5. No answer comes from a changelog whose dates contradict the order of its labels.
 6. No answer comes from a changelog whose labels mix styles.
+7. No answer comes from a changelog in which neither the dates nor what was built on what put a label
+   after the one that it adds a suffix to.
 
 ## Other rules
 - Only the first mistake that's found in a changelog is reported, with its line number.

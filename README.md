@@ -75,9 +75,11 @@ times. Nor may a release be dated before any that it was built on.
 label's style is the exact text before its first digit (0 to 9), so `2.0`, `v2.0` and `V2.0` all
 differ. Labels with no digit, such as code names, share one further style. Line names have no style.
 
-`strverscmp` puts `2.0-rc1` after `2.0`, so a label that adds a suffix to another can't be dated
-before it, whichever lines they're on. It does put `2.0-rc1` before `2.0.0`, so label a pre-release
-with fewer numbers than its final release.
+`strverscmp` puts `2.0-rc1` after `2.0`, so a label that adds a suffix to another has to be dated
+after it, whichever lines they're on. On the same day both need times, and equal times won't do. The
+exception is a release that was built on the other, directly or not, so `2.0.1` on a line from `2.0`
+may share its day. `2.0-rc1` does come before `2.0.0`, so label a pre-release with fewer numbers than
+its final release.
 
 ## What's proved
 

@@ -150,7 +150,7 @@ pub fn History.new(take releases: List<Release>) -> History {
   }
 
   bases = find_bases(releases)
-  check_suffixes(releases)
+  check_suffixes(releases, bases)
   History { releases, bases }
 }
 
@@ -269,8 +269,9 @@ fn check_succession(previous: Release, release: Release) {
 
 // Across lines, a lower label may have a later date, as when an old line is patched. That doesn't
 // explain 2.0 coming out after 2.0-rc1.
-fn check_suffixes(releases: [Release]) {
+fn check_suffixes(releases: [Release], bases: [Int?]) {
   proved require releases.all_distinct(release => release.label)
+  proved require bases.size == releases.size and are_linked(releases, bases)
   claim fails == has_misplaced_prerelease(releases)
 
   var positions = Map<Text, Int>(), label_sizes = Set<Int>()
@@ -284,21 +285,47 @@ fn check_suffixes(releases: [Release]) {
     label_sizes.add(release.label.size)
   }
 
-  for release in releases {
+  var traced = Set<(Int, Int)>()
+  for at, release in releases {
     for size in label_sizes {
-      invariant every other in releases {
-        if adds_suffix(release.label, other.label) and release.stamp.is_before(other.stamp) {
-          _rest.has(other.label.size)
+      invariant every other in 0..releases.size {
+        if adds_suffix(release.label, releases[other].label)
+            and not is_known_to_follow(releases, at, other) {
+          _rest.has(releases[other].label.size)
         }
       }
 
       stem = stem_of(release.label, size) else continue
-      if positions.get(stem) is some(final) and release.stamp.is_before(releases[final].stamp) {
+      final = positions.get(stem) else continue
+      if releases[final].stamp.is_before(release.stamp) { continue }
+      if not builds_on(releases, bases, at, final, traced) {
         prove adds_suffix(release.label, releases[final].label)
         fail out_of_order(releases[final], release)
       }
+
+      traced.add((at, final))
     }
   }
+}
+
+// `traced` pairs releases with ancestors found earlier, so that a long line is only walked once.
+fn builds_on(
+  releases: [Release],
+  bases: [Int?],
+  at: Int,
+  ancestor: Int,
+  traced: Set<(Int, Int)>,
+) -> Bool {
+  proved require 0 <= at < bases.size and are_linked(releases, bases)
+  proved require every pair in traced { descends(releases, pair.0, pair.1) }
+  claim result == descends(releases, at, ancestor)
+
+  var current = at
+  while current != ancestor and not traced.has((current, ancestor)) {
+    current = bases[current] else return false
+  }
+
+  true
 }
 
 // Returns a label's first `size` bytes, if the rest is a suffix.

@@ -102,11 +102,54 @@ fn on_two_lines(lower: Str, higher: Str, higher_date: Str) -> Text {
   links(["line a", "release {lower} 2026-02-01", "line b", "release {higher} {higher_date}"])
 }
 
-test "a label with a suffix is refused only if it came out before the bare label" {
+fn tie_refusal(line_number: Int, label: Str, stem: Str) -> Text {
+  "{line_number}: {label} sorts after {stem} but has the same date; "
+    + "give both a time that shows their order, like 2026-02-01T14:30"
+}
+
+test "a label with a suffix has to come out after a bare label that it wasn't built on" {
   label = each("2.0-rc1", "2.0b1", "2.0.dev1", "2.0~1", "2.0β")
   expect on_two_lines("2.0", label, "2026-01-31")
     == "4: {label} sorts after 2.0 but came out earlier (2026-01-31, against 2026-02-01)"
-  expect on_two_lines("2.0", label, each("2026-02-01", "9999-12-31")) == "2.0 {label}"
+  expect on_two_lines("2.0", label, "2026-02-01") == tie_refusal(4, label, "2.0")
+  expect on_two_lines("2.0", label, each("2026-02-02", "9999-12-31")) == "2.0 {label}"
+}
+
+fn on_one_day(bare_time: Str, line: Str, suffixed_time: Str) -> Text {
+  links([
+    "line a",
+    "release 2.0 2026-02-01{bare_time}",
+    line,
+    "release 2.0.1 2026-02-01{suffixed_time}",
+  ])
+}
+
+test "on the bare label's day, it takes two different times or a branch point" {
+  expect on_one_day("T09:00", "line b", "T09:01") == "2.0 2.0.1"
+
+  (bare, suffixed) = each(("", ""), ("T00:00", ""), ("", "T23:59"), ("T09:00", "T09:00"))
+  expect on_one_day(bare, "line b", suffixed) == tie_refusal(4, "2.0.1", "2.0")
+  expect on_one_day(bare, "line b from 2.0", suffixed) == "2.0 2.0.1<2.0"
+}
+
+fn after_a_patch(branch_point: Str, label: Str) -> Text {
+  links([
+    "line a",
+    "release 2.0 2026-02-01",
+    "line b from 2.0",
+    "release 2.0.1 2026-02-01",
+    "line c from {branch_point}",
+    "release {label} 2026-02-01",
+  ])
+}
+
+test "a release may share the day of a bare label that it was built on through others" {
+  label = each("2.0.2", "2.0.1-p1")
+  expect after_a_patch("2.0.1", label) == "2.0 2.0.1<2.0 {label}<2.0.1"
+}
+
+test "a label has to follow every label that it adds a suffix to" {
+  expect after_a_patch("2.0", "2.0.1-rc1") == tie_refusal(6, "2.0.1-rc1", "2.0.1")
 }
 
 test "a label that only begins like another may come out before it" {

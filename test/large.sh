@@ -24,3 +24,15 @@ code=0
 "$PROGRAM" log missing > out || code=$?
 [ "$code" = 1 ]
 grep -qx '10.2000 is missing 9 fixes:' out
+
+# Every label adds a suffix to 2.0 and shares its day, so each has to be traced back to it.
+awk 'BEGIN {
+  print "line main\nrelease 2.0 2026-01-01\nline patches from 2.0"
+  for (n = 1; n <= 20000; n++) {
+    printf "release 2.0.%d 2026-01-01T%02d:%02d:%02d\n", n, n / 3600, n / 60 % 60, n % 60
+    printf "  fix F%d\n", n
+  }
+}' > log
+
+"$PROGRAM" log missing > out
+grep -qx '2.0.20000 is missing no fixes.' out
