@@ -1,19 +1,7 @@
 # Notes
 
 ## Open questions
-SPEC.md leaves these open. Each has the answer that the program gives today.
-
-- **What happens when the labels and the dates disagree?** The changelog is refused, since either
-  guess could credit a release with a fix that it lacks. A release is compared with all that it was
-  built on, and with any whose label it adds a suffix to. It's compared with no others, because an
-  old line is rightly patched after a newer one has come out.
-- **What about two releases of one line on the same day?** Only their numbers would say which
-  includes the other, so both need a time of day.
-- **Is a fix that was reverted on purpose still missing?** Yes, since an upgrade takes it away. The
-  report says where it was reverted, and the exit code is the same as for a forgotten one.
-- **How large can a changelog be?** There's no limit, but `missing --all` grows with the releases
-  squared times the lost fixes. It takes under a second for 500 releases, and about 20 for 2,000
-  with 900 lost fixes. Sharing its work between releases would speed it up.
+None.
 
 ## Rules that must always hold
 1. A higher version number alone never counts as having a fix. A release has one only if it, or a
@@ -34,6 +22,8 @@ SPEC.md leaves these open. Each has the answer that the program gives today.
 - Labels, line names and ids are compared exactly, including case. They can't have control
   characters, or invisible ones such as a zero-width space.
 - Any kind of space separates words, even a no-break space, and is shown as a plain one.
+- A release's date is compared only with those that it was built on, or whose labels it adds a suffix
+  to, because an old line is rightly patched after a newer one has come out.
 - A suffix is any ending that doesn't start with a digit, so `1.1.1` adds one to `1.1`, and `1.10`
   doesn't.
 - No label or line name may be declared twice, and a release may mention each fix only once.

@@ -25,6 +25,9 @@ them, as in `missing 2.0 2.1`, or add `--all`.
         never carried into 3.0
         lost by upgrading from 1.11, 2.2
 
+A fix that was reverted on purpose still counts as missing, since the upgrade takes it away. There's
+no limit on a changelog's size, but `missing --all` gets slow at thousands of releases.
+
 `notes` writes the upgrade notes between any two releases.
 
     $ tmp/lost-fixes example.changelog notes 1.10 2.0
@@ -87,10 +90,12 @@ These hold for any list of releases, once it's been read:
 
 - Each release is linked to the one before it in its line, and a line's first to its branch point, if
   it has one.
-- The sorted releases are accepted exactly if each is dated after the one before it in its line, each
-  branch point is a release that's lower than its line's first, and no release is dated before any
-  that it was built on, or any whose label it adds a suffix to. Their reverts are accepted exactly if
-  each has an inherited fix to undo.
+- The sorted releases are accepted exactly if all of these hold:
+  - Their labels have one style.
+  - Each is dated after the one before it in its line, and not before any that it was built on.
+  - Each branch point is a release that's lower than its line's first.
+  - Each whose label adds a suffix to another's is dated after that one, or was built on it.
+- Their reverts are accepted exactly if each has an inherited fix to undo.
 - A release has exactly the fixes that it applies, and those that it inherits and doesn't revert. So
   a higher version number alone never gives it one, and a reverted fix stays out of every release
   that's built on the revert until it's reapplied.
@@ -115,7 +120,8 @@ the labels' order, assuming that C's answer is right and that `strverscmp` is a 
 
 ## What's only tested
 
-The C code, the rest of reading the file, which mistake a refusal names, turning the results above
-into printed text, and turning a verdict or an error into the exit code. Two tests compare every
-command's whole output with an independent model. Their lines interleave, are listed in any order
-and have descriptions and reasons, and in one of them the dates may contradict the labels.
+The C code, the rest of reading the file (including refusing two ids on a row), which mistake a
+refusal names, turning the results above into printed text, and turning a verdict or an error into the
+exit code. Three tests compare every command's whole output with an independent model. Their lines
+interleave, are listed in any order and have descriptions and reasons. In one of them the dates may
+contradict the labels, and in another, labels with suffixes may share a day.
