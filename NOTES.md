@@ -15,6 +15,13 @@ None.
 6. No answer comes from a changelog whose labels mix styles.
 7. No answer comes from a changelog in which neither the dates nor what was built on what put a label
    after the one that it adds a suffix to.
+8. A release passes `check` exactly if every fix that an upgrade to it takes away has a waiver, in it
+   or in what it was built on, that hasn't lapsed. A waiver has lapsed if a release between the two in
+   version order, on any line, has the fix.
+9. A waiver never changes which fixes a release has.
+10. A plan never hides what users lose today: plain `missing` checks each line's newest dated release,
+    even if the line is retired or has an unreleased one.
+11. Waivers, unreleased releases and retired lines change no answer for a changelog that has none.
 
 ## Other rules
 - Only the first mistake that's found in a changelog is reported, with its line number.
@@ -26,9 +33,14 @@ None.
   to, because an old line is rightly patched after a newer one has come out.
 - A suffix is any ending that doesn't start with a digit, so `1.1.1` adds one to `1.1`, and `1.10`
   doesn't.
-- No label or line name may be declared twice, and a release may mention each fix only once.
+- No label or line name may be declared twice.
+- A release may both revert and waive a fix. Any other second mention is refused, at the later row.
 - Reverting a fix that the release doesn't inherit is refused. Applying one that it does is allowed.
-- A fix is shown with the description from the lowest release that gives one.
+- Waiving a fix that's still waived is allowed, and the nearer reason is shown.
+- A fix is shown with the description from the lowest release that gives one. A reason isn't one.
+- `notes` shows the destination's waivers on a downgrade too.
+- A release that's named twice is checked twice.
+- Counts have commas, as in `(1,200 waived)`.
 - Rows end with LF or CR LF. Any other line break inside a row is refused, even in a comment.
 - Other control characters in a description or a reason are shown as U+FFFD.
 - Times have no zone, and dates in the future are allowed.
