@@ -63,7 +63,7 @@ fn Parser.read_row(edit self, row: Str) {
     ["line", name, "from", label] => @start_line(name, @checked_name(label))
     ["line", ..] => fail @mistake("expected `line NAME` or `line NAME from RELEASE`")
     ["release", label, date] => @start_release(label, date)
-    ["release", ..] => fail @mistake("expected `release LABEL DATE`")
+    ["release", ..] => fail @mistake("expected `release LABEL DATE` or `release LABEL unreleased`")
     ["fix", id, ..] => @add_change(:fix, id, words[2..])
     ["revert", id, ..] => @add_change(:revert, id, words[2..])
     ["fix" | "revert"] => fail @mistake("expected a fix's id after `{words[0]}`")

@@ -75,14 +75,16 @@ fn refusal(text: Str) -> Text {
 test "a malformed row is refused" {
   expect refusal("{opening}fixed A") == "3: expected `line`, `release`, `fix` or `revert`"
   expect refusal("line a of 1.0") == "1: expected `line NAME` or `line NAME from RELEASE`"
-  expect refusal("line a\nrelease 1.0") == "2: expected `release LABEL DATE`"
+  expect refusal("line a\nrelease 1.0")
+    == "2: expected `release LABEL DATE` or `release LABEL unreleased`"
   expect refusal("{opening}revert") == "3: expected a fix's id after `revert`"
   expect refusal("line a\nrelease 1.0 2026-02-30")
     == "2: 2026-02-30 isn't a date like 2026-03-01 or 2026-03-01T14:30"
 }
 
 test "no part of a row is silently dropped" {
-  expect refusal("{opening}release 1.1 2026-02-01 fix A") == "3: expected `release LABEL DATE`"
+  expect refusal("{opening}release 1.1 2026-02-01 fix A")
+    == "3: expected `release LABEL DATE` or `release LABEL unreleased`"
   expect refusal("line a from 1.0 1.1") == "1: expected `line NAME` or `line NAME from RELEASE`"
   expect refusal("{opening}revert#12") == "3: expected `line`, `release`, `fix` or `revert`"
 }

@@ -234,7 +234,9 @@ fn find_base(releases: [Release], bases: [Int?], at: Int) -> Int? {
   if point >= at { fail bad_branch(release, label, "it isn't a lower version") }
   if find_later(release.stamp, releases, bases, point) is some(later) {
     subject = if later == point { "it" } else { "it builds on {releases[later].label}, which" }
-    fail bad_branch(release, label, "{subject} came out later, on {releases[later].stamp}")
+    stamp = releases[later].stamp
+    problem = if stamp is :unreleased { "is unreleased" } else { "came out later, on {stamp}" }
+    fail bad_branch(release, label, "{subject} {problem}")
   }
 
   point
@@ -343,10 +345,15 @@ fn out_of_style(first: Release, release: Release) -> Mistake {
 }
 
 fn out_of_order(lower: Release, release: Release) -> Mistake {
-  problem = if release.stamp.is_before(lower.stamp) {
-    "came out earlier ({release.stamp}, against {lower.stamp})"
-  } else {
-    "has the same date; give both a time that shows their order, like {release.stamp.date}T14:30"
+  problem = match release.stamp {
+    :unreleased if release.line.name == lower.line.name =>
+      "is unreleased too; a line can have only one unreleased release"
+    :unreleased => "is unreleased too, and isn't built on it"
+    _ if lower.stamp is :unreleased => "has come out, while {lower.label} is unreleased"
+    _ if release.stamp.is_before(lower.stamp) =>
+      "came out earlier ({release.stamp}, against {lower.stamp})"
+    :dated(date, _) =>
+      "has the same date; give both a time that shows their order, like {date}T14:30"
   }
 
   Mistake {

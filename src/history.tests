@@ -200,3 +200,30 @@ test "lines can't branch in a circle" {
   expect links(["line a from 2", "release 1 2026-01-01", "line b from 1", "release 2 2026-01-01"])
     == "1: 1 can't branch from 2: it isn't a lower version"
 }
+
+test "only a line's last release can be unreleased" {
+  expect links(["line a", "release 2 unreleased", "release 1 9999-12-31"]) == "1 2<1"
+  expect links(["line a", "release 1 unreleased", "release 2 9999-12-31"])
+    == "3: 2 sorts after 1 but has come out, while 1 is unreleased"
+  expect links(["line a", "release 1 unreleased", "release 2 unreleased"])
+    == "3: 2 sorts after 1 but is unreleased too; a line can have only one unreleased release"
+}
+
+test "only an unreleased release can branch from another" {
+  opening = "line a\nrelease 1 unreleased\nline b from 1"
+  expect links([opening, "release 2 unreleased"]) == "1 2<1"
+  expect links([opening, "release 2 9999-12-31"]) == "3: 2 can't branch from 1: it is unreleased"
+}
+
+test "a label that adds a suffix to an unreleased one has to be built on it" {
+  opening = "line a\nrelease 2.0 unreleased"
+  expect links([opening, "line b from 2.0", "release 2.0.1 unreleased"]) == "2.0 2.0.1<2.0"
+  expect links([opening, "line b", "release 2.0-rc1 unreleased"])
+    == "4: 2.0-rc1 sorts after 2.0 but is unreleased too, and isn't built on it"
+  expect links([opening, "line b", "release 2.0-rc1 2026-02-01"])
+    == "4: 2.0-rc1 sorts after 2.0 but has come out, while 2.0 is unreleased"
+}
+
+test "an unreleased label may add a suffix to any dated one" {
+  expect on_two_lines("2.0", "2.0.1", "unreleased") == "2.0 2.0.1"
+}

@@ -17,7 +17,7 @@ type Command =
   | fixes(release: Text)         // list the fixes that a release has
 
 data Missing {
-  releases: List<Text>,  // the releases to check; by default, the newest of each line
+  releases: List<Text>,  // what to check; by default, each line's newest dated and unreleased
   all: Bool,             // check every release
 } where not all or releases.is_empty(), "name releases or use --all, but not both"
 
@@ -50,7 +50,7 @@ fn find_release(history: History, label: Str) -> Int {
 
 spec fn is_asked_about(history: History, options: Missing, at: Int) -> Bool {
   if options.all { return history.has_release(at) }
-  if options.releases.is_empty() { return missing.is_newest(history, at) }
+  if options.releases.is_empty() { return missing.is_current_or_planned(history, at) }
   any label in options.releases { history.find(label) == at }
 }
 
@@ -76,7 +76,7 @@ fn destinations(history: History, options: Missing) -> List<Int> {
   }
 
   if options.all { return List.filled_by(history.releases.size, at => at) }
-  if options.releases.is_empty() { return missing.newest_of_each_line(history) }
+  if options.releases.is_empty() { return missing.current_and_planned(history) }
   options.releases.map(label => find_release(history, label))
 }
 

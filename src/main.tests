@@ -85,6 +85,15 @@ test "missing checks the newest release of each line" with scenarios {
   })
 }
 
+test "a plan doesn't hide what users lose today" with scenarios {
+  with_tool(() => {
+    today = run_command("log missing")
+    write_file("log", example.text() + "release 3.1 unreleased\nfix #15\nfix #31")
+    expect run_command("log missing")
+      == printed("{today.stdout}\n3.1 is missing no fixes.", exit_code: 1)
+  })
+}
+
 test "carrying the fixes forward clears the report, but not the older releases" with scenarios {
   with_tool(() => {
     write_file("log", example.text() + "release 3.1 2026-11-01\nfix #15\nfix #31")

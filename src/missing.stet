@@ -70,6 +70,35 @@ pub fn newest_of_each_line(history: History) -> List<Int> {
   newest.values().sorted()
 }
 
+// Whether a release is unreleased, or is the newest of its line that has come out.
+pub spec fn is_current_or_planned(history: History, at: Int) -> Bool {
+  if not 0 <= at < history.releases.size { return false }
+  history.releases[at].stamp is :unreleased or every higher in at + 1..history.releases.size {
+    history.releases[higher].line.name != history.releases[at].line.name
+      or history.releases[higher].stamp is :unreleased
+  }
+}
+
+// Returns each line's newest dated release as well as any unreleased one, so that a plan doesn't
+// hide what users lose today.
+pub fn current_and_planned(history: History) -> List<Int> {
+  claim every at: Int { result.has(at) == is_current_or_planned(history, at) }
+  claim result.is_sorted()
+
+  newest = newest_of_each_line(history)
+  (newest + newest.filter_map(at => release_before_plan(history, at))).sorted()
+}
+
+// Returns the release before `at` in its line, if `at` is unreleased.
+fn release_before_plan(history: History, at: Int) -> Int? {
+  require history.has_release(at)
+
+  release = history.releases[at]
+  base = try history.bases[at]
+  is_in_line = history.releases[base].line.name == release.line.name
+  if release.stamp is :unreleased and is_in_line { base } else { none }
+}
+
 fn applied_below(history: History, end: Int) -> Set<Text> {
   require history.has_release(end)
 

@@ -18,7 +18,11 @@ data Step {
 // A release comes out on the first day of a year.
 data When { year: Int, hour: Int? = none }
 
+// It's later than any date that's drawn, and has a time, so that two are equal.
+const unreleased = When { year: 10_000, hour: 0 }
+
 fn When.written(self) -> Text {
+  if self == unreleased { return "unreleased" }
   if @hour is some(hour) { "{@year}-01-01T{hour.zero_pad(2)}:00:00" } else { "{@year}-01-01" }
 }
 
@@ -197,7 +201,8 @@ fn expected_answers(shipped: [Shipped], from: u8, to: u8) -> List<(Text, Command
   for at, release in shipped {
     expected = expected_missing(shipped, release)
     of_all.push(expected)
-    if on_branch(shipped[at + 1..], release.step.branch).is_empty() { of_newest.push(expected) }
+    newer = on_branch(shipped[at + 1..], release.step.branch)
+    if newer.all(other => other.when == unreleased) { of_newest.push(expected) }
   }
 
   of_named = [expected_missing(shipped, start), expected_missing(shipped, end)]
@@ -216,22 +221,37 @@ fn Shipped.date_mistake(self) -> (Text, Text)? {
   if not @heading.is_empty() {
     (later, when) = try @past.first_where(((_, other)) => @when.is_surely_before(other))
     subject = if later == base { "it" } else { "it builds on {later}, which" }
-    reason = "{subject} came out later, on {when.written()}"
-    return (@heading, "{@label} can't branch from {base}: {reason}")
+    problem = if when == unreleased {
+      "is unreleased"
+    } else {
+      "came out later, on {when.written()}"
+    }
+
+    return (@heading, "{@label} can't branch from {base}: {subject} {problem}")
   }
 
-  if base_when.is_surely_before(@when) { none } else { @out_of_order(base, base_when) }
+  if base_when.is_surely_before(@when) { return none }
+  @out_of_order(base, base_when, "; a line can have only one unreleased release")
 }
 
 // Returns the same, if nothing puts a release after the one whose label it adds a suffix to.
 fn Shipped.suffix_mistake(self, shipped: [Shipped]) -> (Text, Text)? {
   bare = try shipped.first_where(other => suffixes[1..].any(end => other.label + end == @label))
   if bare.when.is_surely_before(@when) or @past.has((bare.label, bare.when)) { return none }
-  @out_of_order(bare.label, bare.when)
+  @out_of_order(bare.label, bare.when, ", and isn't built on it")
 }
 
-fn Shipped.out_of_order(self, lower: Str, lower_when: When) -> (Text, Text) {
-  problem = if @when.is_surely_before(lower_when) {
+fn Shipped.out_of_order(
+  self,
+  lower: Str,
+  lower_when: When,
+  if_both_unreleased: Str,
+) -> (Text, Text) {
+  problem = if @when == unreleased {
+    "is unreleased too{if_both_unreleased}"
+  } else if lower_when == unreleased {
+    "has come out, while {lower} is unreleased"
+  } else if @when.is_surely_before(lower_when) {
     "came out earlier ({@when.written()}, against {lower_when.written()})"
   } else {
     "has the same date; give both a time that shows their order, like {@when.year}-01-01T14:30"
@@ -305,4 +325,26 @@ test "labels with suffixes give the right answers or the right refusal" (
 
   close_steps = steps.map(step => Step { ..step, skip: step.skip % 3 })
   expect_answers_or_refusal(act_out(close_steps, dates, suffixed_label), from, to)
+}
+
+// Each line may end in a plan, and `stray` picks one more release to leave unreleased.
+test "unreleased releases give the right answers or the right refusal" (
+  steps: Steps,
+  has_plan: [Bool; 3],
+  stray: u8?,
+  from: u8,
+  to: u8,
+) with scenarios {
+  var dates = List<When>()
+  for index, step in steps {
+    is_last = steps[index + 1..].all(later => later.branch != step.branch)
+    is_planned = is_last and has_plan[step.branch - 1]
+    dates.push(if is_planned { unreleased } else { When { year: 2000 + index } })
+  }
+
+  if stray is some(pick) { dates[Int(pick) % steps.size] = unreleased }
+
+  close_steps = steps.map(step => Step { ..step, skip: step.skip % 3 })
+  shipped = each(act_out(steps, dates, plain_label), act_out(close_steps, dates, suffixed_label))
+  expect_answers_or_refusal(shipped, from, to)
 }

@@ -7,6 +7,7 @@ test "dates decide first, and then times" {
     ("2026-03-01T23:59", "2026-03-02T00:00"),
     ("2026-03-01T09:00", "2026-03-01T09:00:01"),
     ("2026-03-01", "9999-12-31"),
+    ("9999-12-31T23:59:59", "unreleased"),
   )
   expect at(earlier).is_before(at(later)) and not at(later).is_before(at(earlier))
 }
@@ -18,6 +19,14 @@ test "one day's stamps have no order unless both have times that differ" {
     ("2026-03-01T09:00", "2026-03-01T09:00"),
   )
   expect not at(one).is_before(at(other)) and not at(other).is_before(at(one))
+}
+
+test "two unreleased stamps have no order" {
+  expect not at("unreleased").is_before(at("unreleased"))
+}
+
+test "only the exact word means unreleased" {
+  expect Stamp.parse(each("Unreleased", "unreleasedT09:00", "unreleased.")) is none
 }
 
 test "a date or a time that doesn't exist is refused" {
