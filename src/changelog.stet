@@ -9,11 +9,15 @@ pub data Line { name: Text, branch_point: Text?, line_number: Int }
 pub type Action = fix | revert
 pub data Change { action: Action, note: Text, line_number: Int }
 
+// Says that a release does without a fix on purpose. It changes nothing, so it isn't a Change.
+pub data Waiver { reason: Text, line_number: Int }
+
 pub data Release {
   label: Text,
   stamp: Stamp,
   line: Line,
   changes: Map<Text, Change> = Map(),  // by the fix's id
+  waivers: Map<Text, Waiver> = Map(),  // likewise
   line_number: Int,
 }
 
@@ -66,8 +70,9 @@ fn Parser.read_row(edit self, row: Str) {
     ["release", ..] => fail @mistake("expected `release LABEL DATE` or `release LABEL unreleased`")
     ["fix", id, ..] => @add_change(:fix, id, words[2..])
     ["revert", id, ..] => @add_change(:revert, id, words[2..])
-    ["fix" | "revert"] => fail @mistake("expected a fix's id after `{words[0]}`")
-    else => fail @mistake("expected `line`, `release`, `fix` or `revert`")
+    ["waive", id, ..] => @add_waiver(id, words[2..])
+    ["fix" | "revert" | "waive"] => fail @mistake("expected a fix's id after `{words[0]}`")
+    else => fail @mistake("expected `line`, `release`, `fix`, `revert` or `waive`")
   }
 }
 
@@ -85,20 +90,41 @@ fn Parser.start_release(edit self, label: Str, date: Str) {
 }
 
 fn Parser.add_change(edit self, action: Action, id: Str, note_words: [Str]) {
-  if @releases.is_empty() or @line != @releases[@releases.size - 1].line {
-    fail @mistake("a {action.name} needs a `release` above it, in the same line")
-  }
-
+  last = @release_above(action.name)
   fix = @checked_name(id)
   @check_single_id(id, note_words)
-  last = @releases.size - 1
-  if @releases[last].changes.has(fix) {
-    fail @mistake("{@releases[last].label} already mentions {fix}")
+  release = @releases[last]
+  if release.changes.has(fix) or action is :fix and release.waivers.has(fix) {
+    fail @second_mention(release, fix)
   }
 
-  note = printf.replace_control_chars(note_words.join(" "))
+  note = note_of(note_words)
   @releases[last].changes[fix] = Change { action, note, line_number: @line_number }
 }
+
+fn Parser.add_waiver(edit self, id: Str, reason_words: [Str]) {
+  last = @release_above("waiver")
+  fix = @checked_name(id)
+  @check_single_id(id, reason_words)
+  release = @releases[last]
+  if release.waivers.has(fix) or release.changes.get(fix)?.action == Action.fix {
+    fail @second_mention(release, fix)
+  }
+
+  if reason_words.is_empty() { fail @mistake("expected a reason after `waive {fix}`") }
+  @releases[last].waivers[fix] = Waiver { reason: note_of(reason_words), line_number: @line_number }
+}
+
+// Returns the position of the release that the current row belongs to.
+fn Parser.release_above(self, row_kind: Str) -> Int {
+  if @releases.is_empty() or @line != @releases[@releases.size - 1].line {
+    fail @mistake("a {row_kind} needs a `release` above it, in the same line")
+  }
+
+  @releases.size - 1
+}
+
+fn note_of(words: [Str]) -> Text { printf.replace_control_chars(words.join(" ")) }
 
 // A second id would pass for part of the first or of the note, and its fix would go untracked.
 fn Parser.check_single_id(self, id: Str, note_words: [Str]) {
@@ -134,6 +160,10 @@ fn Parser.checked_name(self, word: Str) -> Text {
   }
 
   word
+}
+
+fn Parser.second_mention(self, release: Release, fix: Str) -> Mistake {
+  @mistake("{release.label} already mentions {fix}")
 }
 
 fn Parser.mistake(self, take message: Text) -> Mistake {

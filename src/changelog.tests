@@ -33,6 +33,7 @@ test "a file saved on Windows reads the same" {
 
 test "a note can't send escapes to the terminal" {
   expect parse("{opening}fix A \u{1b}[2J")[0].changes.get("A")?.note == "\u{fffd}[2J"
+  expect parse("{opening}waive A \u{1b}[2J")[0].waivers.get("A")?.reason == "\u{fffd}[2J"
 }
 
 test "a comment needs no space, and may be indented" {
@@ -73,7 +74,7 @@ fn refusal(text: Str) -> Text {
 }
 
 test "a malformed row is refused" {
-  expect refusal("{opening}fixed A") == "3: expected `line`, `release`, `fix` or `revert`"
+  expect refusal("{opening}fixed A") == "3: expected `line`, `release`, `fix`, `revert` or `waive`"
   expect refusal("line a of 1.0") == "1: expected `line NAME` or `line NAME from RELEASE`"
   expect refusal("line a\nrelease 1.0")
     == "2: expected `release LABEL DATE` or `release LABEL unreleased`"
@@ -86,7 +87,8 @@ test "no part of a row is silently dropped" {
   expect refusal("{opening}release 1.1 2026-02-01 fix A")
     == "3: expected `release LABEL DATE` or `release LABEL unreleased`"
   expect refusal("line a from 1.0 1.1") == "1: expected `line NAME` or `line NAME from RELEASE`"
-  expect refusal("{opening}revert#12") == "3: expected `line`, `release`, `fix` or `revert`"
+  expect refusal("{opening}revert#12")
+    == "3: expected `line`, `release`, `fix`, `revert` or `waive`"
 }
 
 test "a row that's out of place is refused" {
@@ -100,6 +102,26 @@ test "nothing is named twice" {
   expect refusal("{opening}line a") == "3: there's already a line a"
   expect refusal("{opening}line b\nrelease 1.0 2026-02-01") == "4: there's already a release 1.0"
   expect refusal("{opening}fix A\nrevert A") == "4: 1.0 already mentions A"
+}
+
+test "a waiver needs a release, an id and a reason" {
+  expect refusal("{opening}line b\nwaive A Why")
+    == "4: a waiver needs a `release` above it, in the same line"
+  expect refusal("{opening}waive") == "3: expected a fix's id after `waive`"
+  expect refusal("{opening}waive A \u{a0}") == "3: expected a reason after `waive A`"
+}
+
+test "a release mentions a fix twice only to revert and waive it" {
+  rows = ["fix A", "revert A", "waive A Why"]
+  (first, second) = (each(rows), each(rows))
+  both = "{opening}{first}\n{second}"
+  if first == second or first == "fix A" or second == "fix A" {
+    expect refusal(both) == "4: 1.0 already mentions A"
+  } else {
+    release = parse(both)[0]
+    expect release.changes.get("A")?.action == Action.revert and release.waivers.has("A")
+    expect refusal("{both}\n{each(rows)}") == "5: 1.0 already mentions A"
+  }
 }
 
 // Ways to write an id, with _ for a number. Only ids of the same form look alike.
@@ -119,9 +141,9 @@ test "no list of ids is read as one fix" (first: u64, second: u64) {
       ("{one}, and {other}", "the id `{one},` has a comma"),
       ("zip-slip,{other} Why", "the id `zip-slip,{other}` has a comma"),
     ]
-    for action in Action.all {
+    for keyword in ["fix", "revert", "waive"] {
       for (ids, problem) in lists {
-        expect refusal("{opening}{action.name} {ids}") == "3: {problem}; each fix needs its own row"
+        expect refusal("{opening}{keyword} {ids}") == "3: {problem}; each fix needs its own row"
       }
     }
   }
@@ -132,6 +154,9 @@ fn expect_one_change(id: Str, note: Str) {
     changes = parse("{opening}{action.name} {id} {note}")[0].changes
     expect changes.size == 1 and changes.get(id) == Change { action, note, line_number: 3 }
   }
+
+  waivers = parse("{opening}waive {id} {note}")[0].waivers
+  expect waivers.size == 1 and waivers.get(id) == Waiver { reason: note, line_number: 3 }
 }
 
 test "an id of another form, or in a later word, is part of the note" (first: u64, second: u64) {
@@ -196,7 +221,14 @@ test "every kind of space reads the same" {
 }
 
 test "no name can contain an invisible character" {
-  row = each("line _", "line b from _", "release _ 2026-02-01", "fix _", "revert _ Why")
+  row = each(
+    "line _",
+    "line b from _",
+    "release _ 2026-02-01",
+    "fix _",
+    "revert _ Why",
+    "waive _ Why",
+  )
   for char in chars_with("Default_Ignorable_Code_Point") {
     kind = if char.is_unsafe_to_print() { "a control" } else { "an invisible" }
     for name in ["{char}1.1", "1.{char}1", "1.1{char}"] {

@@ -22,6 +22,11 @@ pub spec fn contains(history: History, at: Int, fix: Str) -> Bool {
   history.bases[at] is some(base) and contains(history, base, fix)
 }
 
+// Whether some upgrade to a release takes a fix away.
+pub spec fn takes_away(history: History, at: Int, fix: Str) -> Bool {
+  not contains(history, at, fix) and any start in 0..at { contains(history, start, fix) }
+}
+
 pub proof fn a_higher_version_is_no_proof(history: History, at: Int, fix: Str) {
   require every other in 0..=at {
     if descends(history.releases, at, other) { not does(history, other, :fix, fix) }
@@ -173,7 +178,13 @@ fn inherits(history: History, at: Int, fix: Str) -> Bool {
   require history.has_release(at)
   claim result == (history.bases[at] is some(base) and contains(history, base, fix))
 
-  history.bases[at] is some(base)
-    and last_mention(history, base, fix) is some(found)
+  history.bases[at] is some(base) and has_fix(history, base, fix)
+}
+
+pub fn has_fix(history: History, at: Int, fix: Str) -> Bool {
+  require history.has_release(at)
+  claim result == contains(history, at, fix)
+
+  last_mention(history, at, fix) is some(found)
     and history.releases[found].changes[fix].action is :fix
 }

@@ -7,6 +7,7 @@ import ./contents { contains }
 import ./history { History }
 import ./missing
 import ./report { Report }
+import ./waivers
 
 // Finds upgrades that would take away a fix.
 data Options { file: cli.File, command: Command }
@@ -31,11 +32,14 @@ const exit_trouble: u8 = 2
 const exit_closed_pipe: u8 = 141  // What a shell reports for SIGPIPE, as after `| head`.
 
 fn load(path: Path) -> History {
-  claim if succeeds { not contents.has_idle_revert(result) }
+  claim if succeeds {
+    not contents.has_idle_revert(result) and not waivers.has_idle_waiver(result)
+  }
 
   history = History.new(changelog.parse(io.read_text(path)))
   if history.releases.is_empty() { fail Refusal { message: "the changelog has no releases" } }
   contents.check_reverts(history)
+  waivers.check_waivers(history)
   history
 }
 

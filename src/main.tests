@@ -304,7 +304,8 @@ test "a pre-release on the day of its final release doesn't hide a lost fix" wit
 test "a mistake anywhere in the changelog stops every answer" with scenarios {
   command = each("fixes 1.8", "notes 1.8 1.9", "missing")
   (rows, message) = each(
-    ("oops", "26: expected `line`, `release`, `fix` or `revert`"),
+    ("oops", "26: expected `line`, `release`, `fix`, `revert` or `waive`"),
+    ("waive #300 Why", "26: 3.0 waives #300, but no lower release has that fix"),
     ("revert #31", "26: 3.0 reverts #31, but wasn't built on a release that has it"),
     (
       "release 3.1 2026-10-04",
