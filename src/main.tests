@@ -137,6 +137,39 @@ test "a run of releases stops at a revert, and skips other lines" with scenarios
   })
 }
 
+const with_waivers = """
+  line 1.x
+  release 1.9 2026-02-14
+    fix #15 Slow listing
+  release 1.10 2026-06-02
+    fix #30 Crash in the old reader
+  line 2.x from 1.9
+  release 2.0 2026-04-01
+    waive #30 The old reader is gone
+  release 2.1 2026-06-03
+    waive #15 Slow is better than wrong
+    revert #15 It skipped hidden files
+  """
+
+test "notes still counts a waived fix as lost, and gives the waiver" with scenarios {
+  with_tool(() => {
+    write_file("log", with_waivers)
+    expect run_command("log notes 1.10 2.1") == printed("""
+      Upgrading from 1.10 to 2.1
+
+      Gains no fixes.
+
+      Loses 2 fixes:
+        #30  Crash in the old reader
+          never carried into 2.1
+          waived in 2.0: The old reader is gone
+        #15  Slow listing
+          reverted in 2.1: It skipped hidden files
+          waived in 2.1: Slow is better than wrong
+      """)
+  })
+}
+
 test "a missing file or release is refused" with scenarios {
   with_tool(() => {
     expect run_command("x fixes 1.8") == refused("\"x\": no such file or folder")

@@ -121,7 +121,7 @@ fn applied_below(history: History, end: Int) -> Set<Text> {
 }
 
 // One pass is enough, since a base comes before whatever is built on it.
-fn holders_below(history: History, end: Int, fix: Str) -> List<Bool> {
+pub fn holders_below(history: History, end: Int, fix: Str) -> List<Bool> {
   require history.has_release(end)
 
   claim result.size == end and every at in 0..end { result[at] == contains(history, at, fix) }

@@ -5,14 +5,16 @@ import ./main as program
 
 type Branch = Int where 1 <= it <= 3
 type Edit = leave | apply | undo
+type Excuse = silent | first_row | last_row
 
 data Step {
   branch: Branch,
-  fork: u8?,         // picks the release to copy, if the branch is new
-  skip: u8,          // how many version numbers to leave for other branches
+  fork: u8?,  // picks the release to copy, if the branch is new
+  skip: u8,  // how many version numbers to leave for other branches
   edits: [Edit; 3],  // one for each fix
-  has_notes: Bool,   // whether its rows have descriptions and reasons
-  place: u8,         // where it's listed in its line, and where a new line is listed in the file
+  excuses: [Excuse; 3],  // where it waives each fix, if an upgrade to it takes that away
+  has_notes: Bool,  // whether its rows have descriptions and reasons
+  place: u8,  // where it's listed in its line, and where a new line is listed in the file
 }
 
 // A release comes out on the first day of a year.
@@ -44,6 +46,7 @@ data Shipped {
   source: Source,
   heading: Text,  // the `line` row, if it's the first of its branch
   entry: Text,
+  waives: List<Text> = [],
 }
 
 // Plain text order would put 10 before 9.
@@ -81,7 +84,27 @@ fn act_out(steps: [Step], dates: [When], label_of: fn(Int) -> Text) -> List<Ship
     shipped.push(Shipped { step, number, label, when, past, source, heading, entry })
   }
 
-  shipped.sorted_by(release => release.number)
+  shipped.map(release => release.with_waivers(shipped)).sorted_by(release => release.number)
+}
+
+// Waivers are written once all the sources are final, so they can't have changed any.
+fn Shipped.with_waivers(self, shipped: [Shipped]) -> Shipped {
+  (heading, rest) = @entry.cut('\n')
+  var rows = "{rest else ""}", waives = List<Text>()
+  for number, excuse in @step.excuses {
+    fix = "F{number}"
+    if excuse is :silent or not taken_away(shipped, self).has(fix) { continue }
+    row = "waive {fix} Why {@label} lacks {fix}\n"
+    rows = if excuse is :first_row { row + rows } else { rows + row }
+    waives.push(fix)
+  }
+
+  Shipped { ..self, entry: "{heading}\n{rows}", waives }
+}
+
+fn taken_away(shipped: [Shipped], end: Shipped) -> List<Text> {
+  lower = shipped.filter(release => release.number < end.number)
+  Set.of(lower.flat_map(release => release.source.fixes)).keys().filter(fix => not end.has(fix))
 }
 
 fn on_branch(shipped: [Shipped], branch: Int) -> List<Shipped> {
@@ -139,6 +162,23 @@ fn loss(shipped: [Shipped], end: Shipped, fix: Str) -> Text {
   "{described(shipped, fix)}\n    {why}"
 }
 
+// Returns the label of a release's waiver, and those of the releases that make it lapse.
+fn waiver(shipped: [Shipped], end: Shipped, fix: Text) -> (Text, List<Text>)? {
+  own = shipped.filter(one => one.label == end.label or end.past.has((one.label, one.when)))
+  nearest = try own.last_where(one => one.waives.has(fix))
+  between = shipped.filter(one => nearest.number < one.number < end.number and one.has(fix))
+  (nearest.label, between.map(one => one.label))
+}
+
+fn loss_and_waiver(shipped: [Shipped], end: Shipped, fix: Text) -> Text {
+  var rows = loss(shipped, end, fix)
+  if waiver(shipped, end, fix) is some((label, between)) and between.is_empty() {
+    rows.add("\n    waived in {label}: Why {label} lacks {fix}")
+  }
+
+  rows
+}
+
 fn section(heading: Str, items: [Text]) -> Text {
   count = match items.size {
     0 => "no fixes."
@@ -159,19 +199,22 @@ fn expected_notes(shipped: [Shipped], start: Shipped, end: Shipped) -> CommandRe
   gained = end.source.fixes.filter(fix => not start.has(fix))
   gains = section("Gains", gained.map(fix => described(shipped, fix)))
   lost = start.source.fixes.filter(fix => not end.has(fix))
-  losses = section("Loses", lost.map(fix => loss(shipped, end, fix)))
+  losses = section("Loses", lost.map(fix => loss_and_waiver(shipped, end, fix)))
   CommandResult { stdout: "{direction} from {start.label} to {end.label}\n\n{gains}\n{losses}" }
 }
 
 fn expected_missing(shipped: [Shipped], end: Shipped) -> CommandResult {
-  lower = shipped.filter(release => release.number < end.number)
-  lost = Set.of(lower.flat_map(release => release.source.fixes)).filter(fix => not end.has(fix))
-  items =
-    lost.map(fix => "{loss(shipped, end, fix)}\n    lost by upgrading from {holders(lower, fix)}")
+  lost = taken_away(shipped, end)
+  items = lost.map(fix => loss_and_waiver(shipped, end, fix) + lost_by(shipped, end, fix))
   CommandResult {
     exit_code: if lost.is_empty() { 0 } else { 1 },
     stdout: section("{end.label} is missing", items),
   }
+}
+
+fn lost_by(shipped: [Shipped], end: Shipped, fix: Text) -> Text {
+  lower = shipped.filter(release => release.number < end.number)
+  "\n    lost by upgrading from {holders(lower, fix)}"
 }
 
 fn holders(releases: [Shipped], fix: Text) -> Text {

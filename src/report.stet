@@ -2,6 +2,7 @@
 import ./contents
 import ./history { History }
 import ./upgrade
+import ./waivers
 
 pub type Report { history: read History, descriptions: Map<Text, Text> }
 
@@ -36,7 +37,10 @@ pub fn Report.notes(self, start: Int, destination: Int) -> Text {
   for fix in difference.gained { text.add(@fix_row(fix)) }
 
   text.add("\nLoses {count_of_fixes(difference.lost.size)}\n")
-  for fix in difference.lost { text.add(@fix_row(fix) + @why_absent_row(destination, fix)) }
+  found = waivers.find(@history, destination, difference.lost.keys())
+  for fix in difference.lost {
+    text.add(@fix_row(fix) + @why_absent_row(destination, fix) + @waived_row(found, fix))
+  }
 
   text
 }
@@ -44,8 +48,9 @@ pub fn Report.notes(self, start: Int, destination: Int) -> Text {
 // `lost` is what `missing.fixes_missing_from` found.
 pub fn Report.missing(self, destination: Int, lost: Map<Text, List<Bool>>) -> Text {
   var text = "{@label(destination)} is missing {count_of_fixes(lost.size)}\n"
+  found = waivers.find(@history, destination, lost.keys())
   for fix, holders in lost {
-    text.add(@fix_row(fix) + @why_absent_row(destination, fix))
+    text.add(@fix_row(fix) + @why_absent_row(destination, fix) + @waived_row(found, fix))
     text.add("    lost by upgrading from {@list_releases(holders)}\n")
   }
 
@@ -128,6 +133,14 @@ fn Report.why_absent_row(self, at: Int, fix: Str) -> Text {
   note = @history.releases[reverter].changes[fix].note
   reason = if note.is_empty() { "" } else { ": {note}" }
   "    reverted in {@label(reverter)}{reason}\n"
+}
+
+// It's empty unless the fix has a waiver that hasn't lapsed.
+fn Report.waived_row(self, found: Map<Text, waivers.Found>, fix: Str) -> Text {
+  waiver = found.get(fix) else return ""
+  if waiver.lapsed_by is not none { return "" }
+  release = @history.releases[waiver.waived_in]
+  "    waived in {release.label}: {release.waivers[fix].reason}\n"
 }
 
 // Ends a heading, with a colon if a list follows.

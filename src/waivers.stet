@@ -1,10 +1,100 @@
 // Works out which fixes a release does without on purpose.
 import ./changelog { Mistake }
 import ./contents { contains }
-import ./history { History }
+import ./history { History, descends }
+import ./missing
 
 spec fn waives(history: History, at: Int, fix: Str) -> Bool {
   0 <= at < history.releases.size and history.releases[at].waivers.has(fix)
+}
+
+// The waiver that a release has for a fix.
+pub data Found {
+  waived_in: Int,
+  lapsed_by: Int?,  // the lowest release that makes it lapse
+}
+
+// Whether the release `at`, or one that it was built on, is `source` and waives the fix.
+spec fn has_waiver_in(history: History, at: Int, source: Int, fix: Str) -> Bool {
+  descends(history.releases, at, source) and waives(history, source, fix)
+}
+
+spec fn is_nearest(history: History, at: Int, source: Int, fix: Str) -> Bool {
+  has_waiver_in(history, at, source, fix)
+    and every other in source + 1..=at { not has_waiver_in(history, at, other, fix) }
+}
+
+// Whether a release between the two in version order, on any line, has the fix.
+spec fn is_held_between(history: History, low: Int, high: Int, fix: Str) -> Bool {
+  any between in low + 1..high { contains(history, between, fix) }
+}
+
+spec fn is_waiver_of(history: History, at: Int, fix: Str, found: Found) -> Bool {
+  is_nearest(history, at, found.waived_in, fix)
+    and not is_held_between(history, found.waived_in, found.lapsed_by else at, fix)
+    and (found.lapsed_by is none
+      or found.lapsed_by is some(holder)
+        and found.waived_in < holder < at
+        and contains(history, holder, fix))
+}
+
+// Returns a release's waivers for some fixes that it lacks, including any that have lapsed.
+pub fn find(history: History, at: Int, fixes: [Text]) -> Map<Text, Found> {
+  require history.has_release(at)
+  claim every fix, found in result { is_waiver_of(history, at, fix, found) }
+  claim every fix in fixes {
+    every source in 0..=at {
+      if has_waiver_in(history, at, source, fix) { result.has(fix) }
+    }
+  }
+
+  nearest = nearest_waivers(history, at)
+  var waivers = Map<Text, Found>()
+  for fix in fixes {
+    waived_in = nearest.get(fix) else continue
+    waivers[fix] = Found {
+      waived_in,
+      lapsed_by: lowest_holder_between(history, waived_in, at, fix),
+    }
+  }
+
+  waivers
+}
+
+// Returns the nearest release that waives each fix, going back from `at` itself.
+fn nearest_waivers(history: History, at: Int) -> Map<Text, Int> {
+  require history.has_release(at)
+  claim every fix, source in result { is_nearest(history, at, source, fix) }
+  claim every fix: Text {
+    every source in 0..=at {
+      if has_waiver_in(history, at, source, fix) { result.has(fix) }
+    }
+  }
+
+  var nearest = Map<Text, Int>()
+  var next: Int? = at
+  while next is some(current) {
+    for fix, _ in history.releases[current].waivers {
+      if not nearest.has(fix) { nearest[fix] = current }
+    }
+
+    next = history.bases[current]
+  }
+
+  nearest
+}
+
+fn lowest_holder_between(history: History, low: Int, high: Int, fix: Str) -> Int? {
+  require history.has_release(high), 0 <= low <= high
+  claim if result is some(holder) { low < holder < high and contains(history, holder, fix) }
+  claim not is_held_between(history, low, result else high, fix)
+
+  holders = missing.holders_below(history, high, fix)
+  for between in low + 1..high {
+    if holders[between] { return between }
+  }
+
+  none
 }
 
 // A waiver is idle if no upgrade to its release takes the fix away.
