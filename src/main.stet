@@ -7,6 +7,7 @@ import ./contents { contains }
 import ./history { History }
 import ./missing
 import ./report { Report }
+import ./verdict
 import ./waivers
 
 // Finds upgrades that would take away a fix.
@@ -14,6 +15,7 @@ data Options { file: cli.File, command: Command }
 
 type Command =
   | missing(Missing)             // list the fixes that upgrading would take away
+  | check(Check)                 // list the missing fixes that aren't waived
   | notes(from: Text, to: Text)  // show the fixes gained and lost between two releases
   | fixes(release: Text)         // list the fixes that a release has
 
@@ -22,6 +24,11 @@ data Missing {
   all: Bool,             // check every release
 } where not all or releases.is_empty(), "name releases or use --all, but not both"
 
+data Check {
+  releases: List<Text>,  // what to check; by default, the newest of each line
+}
+
+Check is cli.Cli { releases as "RELEASE" }
 Missing is cli.Cli { releases as "RELEASE" }
 Options is cli.Cli { file as "CHANGELOG", command as "COMMAND" }
 
@@ -102,16 +109,58 @@ fn print_missing(history: History, report: Report, options: Missing) -> Bool {
   is_any_missing
 }
 
+spec fn is_checked(history: History, options: Check, at: Int) -> Bool {
+  if options.releases.is_empty() { return missing.is_newest(history, at) }
+  any label in options.releases { history.find(label) == at }
+}
+
+spec fn fails_check(history: History, options: Check) -> Bool {
+  any at in 0..history.releases.size {
+    is_checked(history, options, at) and not verdict.passes(history, at)
+  }
+}
+
+fn releases_to_check(history: History, options: Check) -> List<Int> {
+  claim succeeds == every label in options.releases { history.find(label) is not none }
+  claim if succeeds {
+    every at: Int { result.has(at) == is_checked(history, options, at) }
+  }
+
+  if options.releases.is_empty() { return missing.newest_of_each_line(history) }
+  options.releases.map(label => find_release(history, label))
+}
+
+// Returns whether any fix is needed.
+fn print_check(history: History, report: Report, options: Check) -> Bool {
+  claim if succeeds { result == fails_check(history, options) }
+
+  checked = releases_to_check(history, options)
+  var is_any_needed = false
+  for index, at in checked {
+    invariant is_any_needed == any done in 0..index { not verdict.passes(history, checked[done]) }
+
+    judged = verdict.judge(history, at)
+    if not judged.needed.is_empty() { is_any_needed = true }
+    gap = if index == 0 { "" } else { "\n" }
+    io.write_stdout(gap + report.check(at, judged))
+  }
+
+  is_any_needed
+}
+
+spec fn has_finding(history: History, command: Command) -> Bool {
+  match command {
+    :missing(which) => has_harmful_upgrade(history, which)
+    :check(which) => fails_check(history, which)
+    :notes(_, _) | :fixes(_) => false
+  }
+}
+
 // Returns the exit code.
 fn run(options: Options) -> u8 {
   claim if succeeds {
     any load(_) returned history {
-      result
-        == if options.command is :missing(which) and has_harmful_upgrade(history, which) {
-          1
-        } else {
-          0
-        }
+      result == if has_finding(history, options.command) { 1 } else { 0 }
     }
   }
 
@@ -119,6 +168,7 @@ fn run(options: Options) -> u8 {
   report = Report.new(history)
   match options.command {
     :missing(which) => if print_missing(history, report, which) { return exit_fixes_missing }
+    :check(which) => if print_check(history, report, which) { return exit_fixes_missing }
     :notes(from, to) => {
       io.write_stdout(report.notes(find_release(history, from), find_release(history, to)))
     }

@@ -170,12 +170,57 @@ test "notes still counts a waived fix as lost, and gives the waiver" with scenar
   })
 }
 
+test "check only counts the waived fixes, which still fail missing" with scenarios {
+  with_tool(() => {
+    write_file("log", with_waivers)
+    expect run_command("log check") == printed("1.10 passes.\n\n2.1 passes (2 waived).")
+    expect run_command("log missing").exit_code == 1
+  })
+}
+
+test "check asks for a fix whose waiver has lapsed, until it's carried or waived again"
+    with scenarios {
+  log =
+    "{with_waivers}\nrelease 2.2 2026-09-21\n  fix #15\nline 3.x from 2.1\nrelease 3.0 unreleased\n"
+  with_tool(() => {
+    write_file("log", log)
+    expect run_command("log check") == printed(
+      """
+        1.10 passes.
+
+        2.2 passes (1 waived).
+
+        3.0 needs 1 fix (1 waived):
+          #15  Slow listing
+            reverted in 2.1: It skipped hidden files
+            waiver in 2.1 lapsed: 2.2 has the fix
+            lost by upgrading from 1.9 through 1.10 (line 1.x), 2.0, 2.2
+        """,
+      exit_code: 1,
+    )
+
+    write_file("log", "{log}fix #15")
+    expect run_command("log check 3.0") == printed("3.0 passes (1 waived).")
+    write_file("log", "{log}waive #15 Still too risky")
+    expect run_command("log check 3.0") == printed("3.0 passes (2 waived).")
+  })
+}
+
+test "a misspelled waiver is refused" with scenarios {
+  with_tool(() => {
+    write_file("log", with_waivers.replace("waive #30", "waive #300"))
+    expect run_command("log check")
+      == refused("log:8: 2.0 waives #300, but no lower release has that fix")
+  })
+}
+
 test "a missing file or release is refused" with scenarios {
   with_tool(() => {
     expect run_command("x fixes 1.8") == refused("\"x\": no such file or folder")
     expect run_command("log fixes 1.7") == refused("the changelog has no release 1.7")
     expect run_command("log notes 1.8 4") == refused("the changelog has no release 4")
     expect run_command("log missing 3.0 4") == refused("the changelog has no release 4")
+    expect run_command("log check 3.0 4") == refused("the changelog has no release 4")
     write_file("log", "# Nothing yet.\n")
     expect run_command("log fixes 1.8") == refused("the changelog has no releases")
   })
@@ -335,7 +380,7 @@ test "a pre-release on the day of its final release doesn't hide a lost fix" wit
 }
 
 test "a mistake anywhere in the changelog stops every answer" with scenarios {
-  command = each("fixes 1.8", "notes 1.8 1.9", "missing")
+  command = each("fixes 1.8", "notes 1.8 1.9", "missing", "check")
   (rows, message) = each(
     ("oops", "26: expected `line`, `release`, `fix`, `revert` or `waive`"),
     ("waive #300 Why", "26: 3.0 waives #300, but no lower release has that fix"),

@@ -212,6 +212,37 @@ fn expected_missing(shipped: [Shipped], end: Shipped) -> CommandResult {
   }
 }
 
+fn expected_check(shipped: [Shipped], end: Shipped) -> CommandResult {
+  lost = taken_away(shipped, end)
+  var needed = List<Text>()
+  for fix in lost {
+    var rows = loss(shipped, end, fix)
+    if waiver(shipped, end, fix) is some((label, between)) {
+      lowest = between.first() else continue
+      rows.add("\n    waiver in {label} lapsed: {lowest} has the fix")
+    }
+
+    needed.push("  {rows}{lost_by(shipped, end, fix)}\n")
+  }
+
+  waived = if needed.size == lost.size { "" } else { " ({lost.size - needed.size} waived)" }
+  heading = match needed.size {
+    0 => "passes{waived}."
+    1 => "needs 1 fix{waived}:"
+    else => "needs {needed.size} fixes{waived}:"
+  }
+
+  CommandResult {
+    exit_code: if needed.is_empty() { 0 } else { 1 },
+    stdout: "{end.label} {heading}\n{needed.join("")}",
+  }
+}
+
+fn expected_plain_check(shipped: [Shipped]) -> CommandResult {
+  newest = shipped.filter(one => on_branch(shipped, one.step.branch).last()?.number == one.number)
+  together(newest.map(release => expected_check(shipped, release)))
+}
+
 fn lost_by(shipped: [Shipped], end: Shipped, fix: Text) -> Text {
   lower = shipped.filter(release => release.number < end.number)
   "\n    lost by upgrading from {holders(lower, fix)}"
@@ -255,6 +286,11 @@ fn expected_answers(shipped: [Shipped], from: u8, to: u8) -> List<(Text, Command
     ("missing", together(of_newest)),
     ("missing --all", together(of_all)),
     ("missing {start.label} {end.label}", together(of_named)),
+    ("check", expected_plain_check(shipped)),
+    (
+      "check {start.label} {end.label}",
+      together([start, end].map(one => expected_check(shipped, one))),
+    ),
   ]
 }
 

@@ -2,6 +2,7 @@
 import ./contents
 import ./history { History }
 import ./upgrade
+import ./verdict { Verdict }
 import ./waivers
 
 pub type Report { history: read History, descriptions: Map<Text, Text> }
@@ -51,7 +52,26 @@ pub fn Report.missing(self, destination: Int, lost: Map<Text, List<Bool>>) -> Te
   found = waivers.find(@history, destination, lost.keys())
   for fix, holders in lost {
     text.add(@fix_row(fix) + @why_absent_row(destination, fix) + @waived_row(found, fix))
-    text.add("    lost by upgrading from {@list_releases(holders)}\n")
+    text.add(@lost_by_row(holders))
+  }
+
+  text
+}
+
+pub fn Report.check(self, at: Int, verdict: Verdict) -> Text {
+  waived = if verdict.waived.is_empty() {
+    ""
+  } else {
+    " ({verdict.waived.size.with_commas()} waived)"
+  }
+
+  if verdict.needed.is_empty() { return "{@label(at)} passes{waived}.\n" }
+
+  var text = "{@label(at)} needs {verdict.needed.size.with_noun("fix", "fixes")}{waived}:\n"
+  found = waivers.find(@history, at, verdict.needed.keys())
+  for fix, holders in verdict.needed {
+    text.add(@fix_row(fix) + @why_absent_row(at, fix) + @lapsed_row(found, fix))
+    text.add(@lost_by_row(holders))
   }
 
   text
@@ -141,6 +161,17 @@ fn Report.waived_row(self, found: Map<Text, waivers.Found>, fix: Str) -> Text {
   if waiver.lapsed_by is not none { return "" }
   release = @history.releases[waiver.waived_in]
   "    waived in {release.label}: {release.waivers[fix].reason}\n"
+}
+
+// It's empty unless the fix has a waiver that has lapsed.
+fn Report.lapsed_row(self, found: Map<Text, waivers.Found>, fix: Str) -> Text {
+  waiver = found.get(fix) else return ""
+  holder = waiver.lapsed_by else return ""
+  "    waiver in {@label(waiver.waived_in)} lapsed: {@label(holder)} has the fix\n"
+}
+
+fn Report.lost_by_row(self, holders: [Bool]) -> Text {
+  "    lost by upgrading from {@list_releases(holders)}\n"
 }
 
 // Ends a heading, with a colon if a list follows.

@@ -29,6 +29,13 @@ spec fn is_held_between(history: History, low: Int, high: Int, fix: Str) -> Bool
   any between in low + 1..high { contains(history, between, fix) }
 }
 
+// Whether a release has a waiver, in it or in what it was built on, that hasn't lapsed.
+pub spec fn is_waived(history: History, at: Int, fix: Str) -> Bool {
+  any source in 0..=at {
+    has_waiver_in(history, at, source, fix) and not is_held_between(history, source, at, fix)
+  }
+}
+
 spec fn is_waiver_of(history: History, at: Int, fix: Str, found: Found) -> Bool {
   is_nearest(history, at, found.waived_in, fix)
     and not is_held_between(history, found.waived_in, found.lapsed_by else at, fix)
@@ -41,7 +48,7 @@ spec fn is_waiver_of(history: History, at: Int, fix: Str, found: Found) -> Bool 
 // Returns a release's waivers for some fixes that it lacks, including any that have lapsed.
 pub fn find(history: History, at: Int, fixes: [Text]) -> Map<Text, Found> {
   require history.has_release(at)
-  claim every fix, found in result { is_waiver_of(history, at, fix, found) }
+  claim every fix, found in result { fixes.has(fix) and is_waiver_of(history, at, fix, found) }
   claim every fix in fixes {
     every source in 0..=at {
       if has_waiver_in(history, at, source, fix) { result.has(fix) }
@@ -59,6 +66,21 @@ pub fn find(history: History, at: Int, fixes: [Text]) -> Map<Text, Found> {
   }
 
   waivers
+}
+
+// Only the nearest waiver matters, since whatever makes it lapse does so to those behind it too.
+pub fn waived_among(history: History, at: Int, fixes: [Text]) -> Set<Text> {
+  require history.has_release(at)
+  claim every fix: Text {
+    result.has(fix) == (fixes.has(fix) and is_waived(history, at, fix))
+  }
+
+  var waived = Set<Text>()
+  for fix, found in find(history, at, fixes) {
+    if found.lapsed_by is none { waived.add(fix) }
+  }
+
+  waived
 }
 
 // Returns the nearest release that waives each fix, going back from `at` itself.

@@ -37,6 +37,8 @@ expect_text err 'no such file or folder'
 expect_exit 1 "$PROGRAM" log missing
 expect_exit 2 sh -c '"$PROGRAM" log missing > /dev/full'
 expect_text err 'the disk is full'
+expect_exit 1 "$PROGRAM" log check
+expect_exit 2 sh -c '"$PROGRAM" log check 1.10 > /dev/full'
 
 expect_exit 0 "$PROGRAM" --help
 expect_text out usage
