@@ -4,7 +4,7 @@ import unicode
 import ./stamp { Stamp }
 
 // A release line, such as 1.x. Its first release builds on the one that `branch_point` labels.
-pub data Line { name: Text, branch_point: Text?, line_number: Int }
+pub data Line { name: Text, branch_point: Text?, is_retired: Bool = false, line_number: Int }
 
 pub type Action = fix | revert
 pub data Change { action: Action, note: Text, line_number: Int }
@@ -64,8 +64,12 @@ fn Parser.read_row(edit self, row: Str) {
     [] => {}
     [first, ..] if first.starts_with("#") => {}
     ["line", name] => @start_line(name, none)
+    ["line", name, "retired"] => @start_line(name, none, is_retired: true)
     ["line", name, "from", label] => @start_line(name, @checked_name(label))
-    ["line", ..] => fail @mistake("expected `line NAME` or `line NAME from RELEASE`")
+    ["line", name, "from", label, "retired"] =>
+      @start_line(name, @checked_name(label), is_retired: true)
+    ["line", ..] =>
+      fail @mistake("expected `line NAME` or `line NAME from RELEASE`, then perhaps `retired`")
     ["release", label, date] => @start_release(label, date)
     ["release", ..] => fail @mistake("expected `release LABEL DATE` or `release LABEL unreleased`")
     ["fix", id, ..] => @add_change(:fix, id, words[2..])
@@ -76,9 +80,9 @@ fn Parser.read_row(edit self, row: Str) {
   }
 }
 
-fn Parser.start_line(edit self, name: Str, take branch_point: Text?) {
+fn Parser.start_line(edit self, name: Str, take branch_point: Text?, is_retired: Bool = false) {
   if not @line_names.add(name) { fail @mistake("there's already a line {name}") }
-  @line = Line { name: @checked_name(name), branch_point, line_number: @line_number }
+  @line = Line { name: @checked_name(name), branch_point, is_retired, line_number: @line_number }
 }
 
 fn Parser.start_release(edit self, label: Str, date: Str) {
@@ -86,6 +90,10 @@ fn Parser.start_release(edit self, label: Str, date: Str) {
   line = @line else fail @mistake("a release needs a `line` above it")
   stamp =
     Stamp.parse(date) else fail @mistake("{date} isn't a date like 2026-03-01 or 2026-03-01T14:30")
+  if line.is_retired and stamp is :unreleased {
+    fail @mistake("{label} can't be unreleased: line {line.name} is retired")
+  }
+
   @releases.push(Release { label: @checked_name(label), stamp, line, line_number: @line_number })
 }
 

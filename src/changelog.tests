@@ -75,7 +75,8 @@ fn refusal(text: Str) -> Text {
 
 test "a malformed row is refused" {
   expect refusal("{opening}fixed A") == "3: expected `line`, `release`, `fix`, `revert` or `waive`"
-  expect refusal("line a of 1.0") == "1: expected `line NAME` or `line NAME from RELEASE`"
+  expect refusal("line a of 1.0")
+    == "1: expected `line NAME` or `line NAME from RELEASE`, then perhaps `retired`"
   expect refusal("line a\nrelease 1.0")
     == "2: expected `release LABEL DATE` or `release LABEL unreleased`"
   expect refusal("{opening}revert") == "3: expected a fix's id after `revert`"
@@ -86,7 +87,8 @@ test "a malformed row is refused" {
 test "no part of a row is silently dropped" {
   expect refusal("{opening}release 1.1 2026-02-01 fix A")
     == "3: expected `release LABEL DATE` or `release LABEL unreleased`"
-  expect refusal("line a from 1.0 1.1") == "1: expected `line NAME` or `line NAME from RELEASE`"
+  expect refusal("line a from 1.0 1.1")
+    == "1: expected `line NAME` or `line NAME from RELEASE`, then perhaps `retired`"
   expect refusal("{opening}revert#12")
     == "3: expected `line`, `release`, `fix`, `revert` or `waive`"
 }
@@ -102,6 +104,16 @@ test "nothing is named twice" {
   expect refusal("{opening}line a") == "3: there's already a line a"
   expect refusal("{opening}line b\nrelease 1.0 2026-02-01") == "4: there's already a release 1.0"
   expect refusal("{opening}fix A\nrevert A") == "4: 1.0 already mentions A"
+}
+
+test "a line is retired by a last word that isn't its name or its branch point" {
+  (row, line) = each(
+    ("a retired", Line { name: "a", branch_point: none, is_retired: true, line_number: 1 }),
+    ("a from b retired", Line { name: "a", branch_point: "b", is_retired: true, line_number: 1 }),
+    ("retired", Line { name: "retired", branch_point: none, line_number: 1 }),
+    ("a from retired", Line { name: "a", branch_point: "retired", line_number: 1 }),
+  )
+  expect parse("line {row}\nrelease z 2026-01-10")[0].line == line
 }
 
 test "a waiver needs a release, an id and a reason" {

@@ -25,7 +25,7 @@ data Missing {
 } where not all or releases.is_empty(), "name releases or use --all, but not both"
 
 data Check {
-  releases: List<Text>,  // what to check; by default, the newest of each line
+  releases: List<Text>,  // what to check; by default, the newest of each line that isn't retired
 }
 
 Check is cli.Cli { releases as "RELEASE" }
@@ -110,7 +110,7 @@ fn print_missing(history: History, report: Report, options: Missing) -> Bool {
 }
 
 spec fn is_checked(history: History, options: Check, at: Int) -> Bool {
-  if options.releases.is_empty() { return missing.is_newest(history, at) }
+  if options.releases.is_empty() { return verdict.is_checked_by_default(history, at) }
   any label in options.releases { history.find(label) == at }
 }
 
@@ -121,13 +121,29 @@ spec fn fails_check(history: History, options: Check) -> Bool {
 }
 
 fn releases_to_check(history: History, options: Check) -> List<Int> {
-  claim succeeds == every label in options.releases { history.find(label) is not none }
+  claim succeeds
+    == if options.releases.is_empty() {
+      any at in 0..history.releases.size { is_checked(history, options, at) }
+    } else {
+      every label in options.releases { history.find(label) is not none }
+    }
+
+  // Nobody gets a pass from a check of nothing.
+  claim if succeeds { not result.is_empty() }
   claim if succeeds {
     every at: Int { result.has(at) == is_checked(history, options, at) }
   }
 
-  if options.releases.is_empty() { return missing.newest_of_each_line(history) }
-  options.releases.map(label => find_release(history, label))
+  if not options.releases.is_empty() {
+    return options.releases.map(label => find_release(history, label))
+  }
+
+  newest = verdict.checked_by_default(history)
+  if newest.is_empty() {
+    fail Refusal { message: "every release is on a retired line; name the releases to check" }
+  }
+
+  newest
 }
 
 // Returns whether any fix is needed.

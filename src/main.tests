@@ -214,6 +214,103 @@ test "a misspelled waiver is refused" with scenarios {
   })
 }
 
+const retired_line = """
+  line 1.x retired
+  release 1.0 2026-01-10
+  release 1.1 2026-06-02
+    fix #30 Crash in the old reader
+    fix #31 Wrong times
+  """
+
+test "missing checks a retired line, and both a plan and the release before it" with scenarios {
+  with_tool(() => {
+    write_file(
+      "log",
+      """
+        {retired_line}
+        line 2.x from 1.0
+        release 2.0 2026-04-01
+        release 2.1 unreleased
+          fix #31
+          waive #30 The old reader is gone
+        """,
+    )
+    expect run_command("log missing") == printed(
+      """
+        1.1 is missing no fixes.
+
+        2.0 is missing 2 fixes:
+          #30  Crash in the old reader
+            never carried into 2.0
+            lost by upgrading from 1.1
+          #31  Wrong times
+            never carried into 2.0
+            lost by upgrading from 1.1
+
+        2.1 is missing 1 fix:
+          #30  Crash in the old reader
+            never carried into 2.1
+            waived in 2.1: The old reader is gone
+            lost by upgrading from 1.1
+        """,
+      exit_code: 1,
+    )
+  })
+}
+
+test "check skips a retired line unless its release is named, but counts its fixes" with scenarios {
+  with_tool(() => {
+    write_file(
+      "log",
+      """
+        {retired_line}
+        line 2.x from 1.0 retired
+        release 2.0 2026-04-01
+          waive #30 The old reader is gone
+        line 3.x from 1.0
+        release 3.0 2026-10-05
+          fix #31
+        """,
+    )
+    expect run_command("log check") == printed(
+      """
+        3.0 needs 1 fix:
+          #30  Crash in the old reader
+            never carried into 3.0
+            lost by upgrading from 1.1
+        """,
+      exit_code: 1,
+    )
+    expect run_command("log check 2.0 1.1") == printed(
+      """
+        2.0 needs 1 fix (1 waived):
+          #31  Wrong times
+            never carried into 2.0
+            lost by upgrading from 1.1
+
+        1.1 passes.
+        """,
+      exit_code: 1,
+    )
+  })
+}
+
+test "a retired line has nothing unreleased" with scenarios {
+  with_tool(() => {
+    write_file("log", "line 1.x retired\nrelease 1.0 2026-01-10\nrelease 1.1 unreleased\n")
+    expect run_command("log fixes 1.0")
+      == refused("log:3: 1.1 can't be unreleased: line 1.x is retired")
+  })
+}
+
+test "a check of nothing doesn't pass" with scenarios {
+  with_tool(() => {
+    write_file("log", retired_line + each("", "\nline 2.x from 1.0"))
+    expect run_command("log check")
+      == refused("every release is on a retired line; name the releases to check")
+  })
+}
+
 test "a missing file or release is refused" with scenarios {
   with_tool(() => {
     expect run_command("x fixes 1.8") == refused("\"x\": no such file or folder")

@@ -10,6 +10,7 @@ type Excuse = silent | first_row | last_row
 data Step {
   branch: Branch,
   fork: u8?,  // picks the release to copy, if the branch is new
+  retires: Bool,  // whether a new branch is retired, if it gets nothing unreleased
   skip: u8,  // how many version numbers to leave for other branches
   edits: [Edit; 3],  // one for each fix
   excuses: [Excuse; 3],  // where it waives each fix, if an upgrade to it takes that away
@@ -65,7 +66,8 @@ fn act_out(steps: [Step], dates: [When], label_of: fn(Int) -> Text) -> List<Ship
     if base is none {
       if step.fork is some(pick) and index > 0 { base = shipped[Int(pick) % index] }
       from = if base is some(point) { " from {point.label}" } else { "" }
-      heading = "line {step.branch}.x{from}\n"
+      end = if step.retires and not has_a_plan(steps, dates, step.branch) { " retired" } else { "" }
+      heading = "line {step.branch}.x{from}{end}\n"
     }
 
     var number = (base?.number else 0) + Int(step.skip)
@@ -85,6 +87,14 @@ fn act_out(steps: [Step], dates: [When], label_of: fn(Int) -> Text) -> List<Ship
   }
 
   shipped.map(release => release.with_waivers(shipped)).sorted_by(release => release.number)
+}
+
+fn has_a_plan(steps: [Step], dates: [When], branch: Int) -> Bool {
+  for index, step in steps {
+    if step.branch == branch and dates[index] == unreleased { return true }
+  }
+
+  false
 }
 
 // Waivers are written once all the sources are final, so they can't have changed any.
@@ -239,7 +249,16 @@ fn expected_check(shipped: [Shipped], end: Shipped) -> CommandResult {
 }
 
 fn expected_plain_check(shipped: [Shipped]) -> CommandResult {
-  newest = shipped.filter(one => on_branch(shipped, one.step.branch).last()?.number == one.number)
+  newest = shipped.filter(release => {
+    line = on_branch(shipped, release.step.branch)
+    line.last()?.number == release.number and not line[0].heading.contains("retired")
+  })
+
+  if newest.is_empty() {
+    message = "every release is on a retired line; name the releases to check"
+    return CommandResult { exit_code: 2, stderr: "lost-fixes: {message}\n" }
+  }
+
   together(newest.map(release => expected_check(shipped, release)))
 }
 
