@@ -161,6 +161,18 @@ proof fn there_is_one_order(one: [Release], other: [Release], ranking: Ranking) 
   permutation_sorted(one, other, (low, high) => ranking.rank(low.label) < ranking.rank(high.label))
 }
 
+// So a line has one unreleased release at most.
+pub proof fn only_the_newest_is_unreleased(history: History, at: Int, higher: Int) {
+  require 0 <= at < higher < history.releases.size
+  require history.releases[at].line.name == history.releases[higher].line.name
+  claim history.releases[at].stamp is not :unreleased
+  decreases higher
+
+  if history.bases[higher] is some(base) and base != at {
+    only_the_newest_is_unreleased(history, at, base)
+  }
+}
+
 pub fn History.has_release(self, at: Int) -> Bool { 0 <= at < @releases.size }
 
 pub fn History.find(self, label: Str) -> Int? {

@@ -1,6 +1,6 @@
 // Finds the upgrades that take a fix away.
 import ./contents { contains }
-import ./history { History }
+import ./history { History, only_the_newest_is_unreleased }
 
 // Returns each fix that `destination` lacks and a lower release has. Its value says, for each lower
 // release, whether that one has it.
@@ -86,7 +86,39 @@ pub fn current_and_planned(history: History) -> List<Int> {
   claim result.is_sorted()
 
   newest = newest_of_each_line(history)
-  (newest + newest.filter_map(at => release_before_plan(history, at))).sorted()
+  before_plans = newest.filter_map(at => release_before_plan(history, at))
+  prove every last in newest {
+    every at in 0..history.releases.size {
+      if history.releases[at].line.name == history.releases[last].line.name {
+        is_current_or_planned(history, at)
+          == (at == last
+            or history.releases[last].stamp is :unreleased and history.bases[last] == at)
+      }
+    }
+  } by {
+    the_newest_or_its_base_is_current(history, last, at)
+  }
+
+  prove every at in newest { is_current_or_planned(history, at) }
+  prove every at in before_plans { is_current_or_planned(history, at) }
+  prove every at in 0..history.releases.size {
+    if is_current_or_planned(history, at) { newest.has(at) or before_plans.has(at) }
+  }
+
+  (newest + before_plans).sorted()
+}
+
+proof fn the_newest_or_its_base_is_current(history: History, newest: Int, at: Int) {
+  require is_newest(history, newest), history.has_release(at)
+  require history.releases[at].line.name == history.releases[newest].line.name
+  claim is_current_or_planned(history, at)
+    == (at == newest
+      or history.releases[newest].stamp is :unreleased and history.bases[newest] == at)
+
+  if at != newest and history.bases[newest] is some(base) {
+    only_the_newest_is_unreleased(history, at, newest)
+    only_the_newest_is_unreleased(history, base, newest)
+  }
 }
 
 // Returns the release before `at` in its line, if `at` is unreleased.
@@ -99,25 +131,36 @@ fn release_before_plan(history: History, at: Int) -> Int? {
   if release.stamp is :unreleased and is_in_line { base } else { none }
 }
 
+// Whether these are exactly the fixes that some release lower than `end` has.
+pub spec fn are_held_below(history: History, end: Int, fixes: Set<Text>) -> Bool {
+  every fix: Text {
+    fixes.has(fix) == any at in 0..end { contains(history, at, fix) }
+  }
+}
+
 fn applied_below(history: History, end: Int) -> Set<Text> {
   require history.has_release(end)
-
-  claim every fix: Text {
-    result.has(fix) == any at in 0..end { contains(history, at, fix) }
-  }
+  claim are_held_below(history, end, result)
 
   var applied = Set<Text>()
   for at in 0..end {
-    invariant every fix: Text {
-      applied.has(fix) == any done in 0..at { contains(history, done, fix) }
-    }
+    invariant are_held_below(history, at, applied)
 
-    for fix, change in history.releases[at].changes {
-      if change.action is :fix { applied.add(fix) }
-    }
+    add_applied(history, at, edit applied)
   }
 
   applied
+}
+
+// Adds a release's fixes to those of all the lower releases.
+pub fn add_applied(history: History, at: Int, edit applied: Set<Text>) {
+  require history.has_release(at)
+  proved require are_held_below(history, at, applied)
+  claim are_held_below(history, at + 1, applied)
+
+  for fix, change in history.releases[at].changes {
+    if change.action is :fix { applied.add(fix) }
+  }
 }
 
 // One pass is enough, since a base comes before whatever is built on it.
