@@ -24,12 +24,20 @@ pub data Release {
 // Why a changelog is refused. Here as elsewhere, `line_number` is a place in the file.
 pub data Mistake { line_number: Int, message: Text }
 
+spec fn is_planned_on_retired_line(release: Release) -> Bool {
+  release.stamp is :unreleased and release.line.is_retired
+}
+
 // Returns the releases in the order of the file.
 pub fn parse(text: Str) -> List<Release> {
   // Sorting the labels through C would panic if either of these were false.
   claim if succeeds { result.all_distinct(release => release.label) }
   claim if succeeds {
     every release in result { not release.label.has(0) }
+  }
+
+  claim if succeeds {
+    every release in result { not is_planned_on_retired_line(release) }
   }
 
   var parser = Parser {}
@@ -50,6 +58,7 @@ type Parser {
 }
   claim @releases.all_distinct(release => release.label)
   claim every release in @releases { @labels.has(release.label) and not release.label.has(0) }
+  claim every release in @releases { not is_planned_on_retired_line(release) }
 
 // Editors disagree on whether these end a row, and either guess could misread a fix or a revert.
 const ambiguous_breaks: [Char] = ['\r', '\u{b}', '\u{c}', '\u{85}', '\u{2028}', '\u{2029}']

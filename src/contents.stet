@@ -54,10 +54,34 @@ pub proof fn a_reverted_fix_stays_absent(history: History, reverter: Int, at: In
   }
 }
 
+// Two histories whose releases make the same changes on the same bases have the same fixes,
+// whatever each of them waives.
+pub proof fn waivers_change_no_fixes(one: History, other: History, at: Int, fix: Str) {
+  require one.bases == other.bases
+  require every release in 0..=at {
+    every action: Action {
+      does(one, release, action, fix) == does(other, release, action, fix)
+    }
+  }
+
+  claim contains(one, at, fix) == contains(other, at, fix)
+  decreases max(at, 0)
+
+  prove does(one, at, :fix, fix) == does(other, at, :fix, fix)
+  prove does(one, at, :revert, fix) == does(other, at, :revert, fix)
+
+  if one.has_release(at) and one.bases[at] is some(base) {
+    waivers_change_no_fixes(one, other, base, fix)
+  }
+}
+
 // No release is credited with the fixes of one that came out after it.
 pub proof fn nothing_builds_on_a_later_release(history: History, at: Int, ancestor: Int) {
   require descends(history.releases, at, ancestor)
   claim not history.releases[at].stamp.is_before(history.releases[ancestor].stamp)
+  claim if history.releases[ancestor].stamp is :unreleased {
+    history.releases[at].stamp is :unreleased
+  }
 
   predates_covers_every_ancestor(history, at, at, ancestor)
 }

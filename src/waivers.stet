@@ -36,6 +36,13 @@ pub spec fn is_waived(history: History, at: Int, fix: Str) -> Bool {
   }
 }
 
+// Nobody loses a fix on the strength of a waiver that's lower than the release they upgrade from.
+pub proof fn a_waiver_is_above_those_it_affects(history: History, start: Int, at: Int, fix: Str) {
+  require not has_idle_waiver(history), is_waived(history, at, fix)
+  require start < at, contains(history, start, fix)
+  claim any source in start + 1..=at { has_waiver_in(history, at, source, fix) }
+}
+
 spec fn is_waiver_of(history: History, at: Int, fix: Str, found: Found) -> Bool {
   is_nearest(history, at, found.waived_in, fix)
     and not is_held_between(history, found.waived_in, found.lapsed_by else at, fix)
