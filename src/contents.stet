@@ -67,9 +67,6 @@ pub proof fn waivers_change_no_fixes(one: History, other: History, at: Int, fix:
   claim contains(one, at, fix) == contains(other, at, fix)
   decreases max(at, 0)
 
-  prove does(one, at, :fix, fix) == does(other, at, :fix, fix)
-  prove does(one, at, :revert, fix) == does(other, at, :revert, fix)
-
   if one.has_release(at) and one.bases[at] is some(base) {
     waivers_change_no_fixes(one, other, base, fix)
   }

@@ -117,7 +117,6 @@ proof fn the_newest_or_its_base_is_current(history: History, newest: Int, at: In
 
   if at != newest and history.bases[newest] is some(base) {
     only_the_newest_is_unreleased(history, at, newest)
-    only_the_newest_is_unreleased(history, base, newest)
   }
 }
 
@@ -143,11 +142,7 @@ fn applied_below(history: History, end: Int) -> Set<Text> {
   claim are_held_below(history, end, result)
 
   var applied = Set<Text>()
-  for at in 0..end {
-    invariant are_held_below(history, at, applied)
-
-    add_applied(history, at, edit applied)
-  }
+  for at in 0..end { add_applied(history, at, edit applied) }
 
   applied
 }

@@ -103,14 +103,12 @@ fn nearest_waivers(history: History, at: Int) -> Map<Text, Int> {
   var nearest = Map<Text, Int>()
   var next: Int? = at
   while next is some(current) {
-    invariant if next is some(rest) { descends(history.releases, at, rest) }
     invariant if next is some(rest) {
       every other in 0..=rest {
         descends(history.releases, at, other) == descends(history.releases, rest, other)
       }
     }
 
-    invariant every fix, source in nearest { is_nearest(history, at, source, fix) }
     invariant every fix: Text {
       every source in (next else -1) + 1..=at {
         if has_waiver_in(history, at, source, fix) { nearest.has(fix) }
@@ -156,8 +154,6 @@ pub fn check_waivers(history: History) {
 
   var applied = Set<Text>()
   for at, release in history.releases {
-    invariant missing.are_held_below(history, at, applied)
-
     for fix, waiver in release.waivers {
       has_fix = contents.has_fix(history, at, fix)
       if has_fix or not applied.has(fix) {
