@@ -36,3 +36,26 @@ awk 'BEGIN {
 
 "$PROGRAM" log missing > out
 grep -qx '2.0.20000 is missing no fixes.' out
+
+# One line of 20,000 releases waives a retired line's 1,001 fixes, and a third line brings one back.
+awk 'BEGIN {
+  print "line 1.x retired\nrelease 1.0 2025-01-01"
+  for (n = 1; n <= 1001; n++) printf "  fix F%d\n", n
+  print "line 2.x"
+  for (n = 1; n <= 20000; n++) {
+    printf "release 2.%d 2026-01-01T%02d:%02d:%02d\n", n, n / 3600, n / 60 % 60, n % 60
+    if (n <= 1001) printf "  waive F%d Rewritten\n", n
+  }
+  print "release 4.0 unreleased\nline 3.x retired\nrelease 3.0 2026-02-01\n  fix F7"
+}' > log
+
+code=0
+"$PROGRAM" log check > out || code=$?
+[ "$code" = 1 ]
+diff - out <<END
+4.0 needs 1 fix (1,000 waived):
+  F7
+    never carried into 4.0
+    waiver in 2.7 lapsed: 3.0 has the fix
+    lost by upgrading from 1.0, 3.0
+END
