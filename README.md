@@ -9,8 +9,8 @@ Build it on Linux with glibc and a C compiler. The program needs the folder that
 
 ## Commands
 
-`missing` checks the newest release of each line against every lower version. To check others, name
-them, as in `missing 2.0 2.1`, or add `--all`.
+`missing` checks each line's newest dated release, and its unreleased one, against every lower version.
+To check others, name them, as in `missing 2.0 2.1`, or add `--all`.
 
     $ tmp/lost-fixes example.changelog missing
     1.11 is missing no fixes.
@@ -25,8 +25,27 @@ them, as in `missing 2.0 2.1`, or add `--all`.
         never carried into 3.0
         lost by upgrading from 1.11, 2.2
 
-A fix that was reverted on purpose still counts as missing, since the upgrade takes it away. There's
-no limit on a changelog's size, but `missing --all` gets slow at thousands of releases.
+A fix that was reverted on purpose or waived still counts as missing, since the upgrade takes it away.
+There's no limit on a changelog's size, but `missing --all` gets slow at thousands of releases.
+
+`check` is for stopping a release. It lists the missing fixes that aren't [waived](#waivers), and only
+counts the rest. It takes the newest release, dated or not, of each line that isn't retired, and it's
+an error if there's none. To check others, even on a retired line, name them, as in `check 2.0 1.11`.
+
+Say that you change the example's `line 1.x` to `line 1.x retired`, and add these rows at its end:
+
+    release 3.1 unreleased
+      waive #15 Slow is better than wrong
+
+Then 3.1 can't ship until it carries or waives #31:
+
+    $ tmp/lost-fixes example.changelog check
+    2.2 passes.
+
+    3.1 needs 1 fix (1 waived):
+      #31  Wrong times on unpacked files
+        never carried into 3.1
+        lost by upgrading from 1.11, 2.2
 
 `notes` writes the upgrade notes between any two releases.
 
@@ -47,7 +66,8 @@ no limit on a changelog's size, but `missing --all` gets slow at thousands of re
       #15  Slow listing of large archives
       #12  Crash on an empty archive
 
-The exit code is 1 if `missing` finds anything, 2 for an error, and otherwise 0.
+The exit code is 1 if `missing` finds anything or `check` finds a needed fix, 2 for an error, and
+otherwise 0.
 
 ## The changelog
 
@@ -58,9 +78,12 @@ start with `#` are ignored.
 |-|-|
 | `line NAME` | Starts a release line that inherits nothing. |
 | `line NAME from RELEASE` | Starts a line that branches from that release. |
+| `line NAME retired`, `line NAME from RELEASE retired` | The same, for a line that gets no more releases. |
 | `release LABEL DATE` | A release of the line above. DATE is like `2026-03-01` or `2026-03-01T14:30`. |
+| `release LABEL unreleased` | A release that's still being prepared. |
 | `fix ID [DESCRIPTION]` | The release above applies a fix, carries it over or reapplies it. |
 | `revert ID [REASON]` | The release above takes a fix out. |
+| `waive ID REASON` | The release above does without a fix on purpose. |
 
 An ID is one word, and has to be the same wherever that fix appears. Each fix needs its own row, so a
 row is refused if its ID has a comma, or if the next word looks like the ID, as in `revert #15 #16`.
@@ -84,6 +107,23 @@ exception is a release that was built on the other, directly or not, so `2.0.1` 
 may share its day. `2.0-rc1` does come before `2.0.0`, so label a pre-release with fewer numbers than
 its final release.
 
+An unreleased release is later than any date, and two of them have equal times. So a line has one at
+most, and nothing dated is built on one. A retired line can't have one. Unreleased releases, and those
+of retired lines, count as the start of an upgrade like any other.
+
+### Waivers
+
+A waiver is refused if it has no reason, if its release has the fix, or if no lower release has it. A
+release may both revert and waive a fix, in either order.
+
+When a release lacks a fix, its waiver is the nearest one, going back from the release itself through
+those that it was built on. That waiver has lapsed if any release between the two in version order, on
+any line, has the fix. So if 2.1 waives #15 and 2.2 brings it back, 3.0, built on 2.1, has to carry it
+or waive it again.
+
+`missing` and `notes` show a waiver that holds, as in `waived in 2.1: REASON`. Only `check` shows one
+that has lapsed, as in `waiver in 2.1 lapsed: 2.2 has the fix`.
+
 ## What's proved
 
 These hold for any list of releases, once it's been read:
@@ -95,22 +135,33 @@ These hold for any list of releases, once it's been read:
   - Each is dated after the one before it in its line, and not before any that it was built on.
   - Each branch point is a release that's lower than its line's first.
   - Each whose label adds a suffix to another's is dated after that one, or was built on it.
+- Only a line's newest release can be unreleased, and nothing dated is built on an unreleased one.
 - Their reverts are accepted exactly if each has an inherited fix to undo.
+- Their waivers are accepted exactly if each is for a fix that its release lacks and a lower one has.
 - A release has exactly the fixes that it applies, and those that it inherits and doesn't revert. So
   a higher version number alone never gives it one, and a reverted fix stays out of every release
-  that's built on the revert until it's reapplied.
+  that's built on the revert until it's reapplied. Waivers make no difference to that.
 - The starting release's fixes, plus those gained and minus those lost, are exactly the
   destination's. Nothing is gained that was there already, or lost that wasn't.
-- `missing` picks exactly the releases that you name, or all of them, or the newest of every line.
-  Unless there's an error, its verdict is 1 if one of those lacks a fix that a lower release has, and
-  otherwise 0.
+- `missing` picks exactly the releases that you name, or all of them, or every line's newest dated
+  release and its unreleased one. Unless there's an error, its verdict is 1 if one of those lacks a fix
+  that a lower release has, and otherwise 0.
+- `check` picks exactly the releases that you name, or the newest of every line that isn't retired,
+  and refuses if that's none. Unless there's an error, its verdict is 0 if they all pass, and
+  otherwise 1.
+- A release passes exactly if every fix that an upgrade to it takes away has a waiver, in it or in
+  what it was built on, that hasn't lapsed. The fixes found waived are exactly those that have one, and
+  the rest are found needed. A fix that you lose is never excused by a waiver that's lower than the
+  release you upgrade from.
+- The waiver found for a fix is the nearest, and the release found to make it lapse is the lowest.
 - The fixes found missing from a release are exactly those that it lacks and a lower release has,
   each with exactly the lower releases that have it. Grouping those into runs, as in "1.9 through
   1.11", neither drops a release nor adds one.
 - The release found for "reverted in" made the latest revert of that fix in the destination's own
   past. If none is found, which is shown as "never carried into", nothing in that past had the fix.
 
-Of reading the file, it's only proved that the labels all differ and have no zero byte.
+Of reading the file, it's only proved that the labels all differ and have no zero byte, and that nothing
+unreleased is accepted on a retired line.
 
 ## What's checked on every run
 
@@ -120,8 +171,9 @@ the labels' order, assuming that C's answer is right and that `strverscmp` is a 
 
 ## What's only tested
 
-The C code, the rest of reading the file (including refusing two ids on a row), which mistake a
-refusal names, turning the results above into printed text, and turning a verdict or an error into the
-exit code. Three tests compare every command's whole output with an independent model. Their lines
-interleave, are listed in any order and have descriptions and reasons. In one of them the dates may
-contradict the labels, and in another, labels with suffixes may share a day.
+The C code, the rest of reading the file (including refusing two ids on a row, a second mention or a
+waiver with no reason), which mistake a refusal names, turning the results above into printed text in
+the right order, and turning a verdict or an error into the exit code. Four tests compare every
+command's whole output with an independent model. Their lines interleave, are listed in any order, may
+be retired, and have descriptions, reasons and waivers. In one of them the dates may contradict the
+labels, in another, labels with suffixes may share a day, and in a third, releases may be unreleased.
