@@ -199,6 +199,11 @@ test "check asks for a fix whose waiver has lapsed, until it's carried or waived
       exit_code: 1,
     )
 
+    // The other commands say nothing of a waiver that has lapsed.
+    why = "reverted in 2.1: It skipped hidden files\n"
+    expect run_command("log missing 3.0").stdout.contains("{why}    lost by upgrading")
+    expect run_command("log notes 2.2 3.0").stdout.ends_with(why)
+
     write_file("log", "{log}fix #15")
     expect run_command("log check 3.0") == printed("3.0 passes (1 waived).")
     write_file("log", "{log}waive #15 Still too risky")
