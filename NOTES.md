@@ -1,14 +1,19 @@
 # Notes
 
 ## Open questions
-None.
+- Should `include` bring back a fix that was reverted in the release's past? Today it does: the row
+  stands for the `fix` rows that it saves, so it applies the fix again (rules 1 and 3). If 2.1 reverts
+  #15 and 2.2 includes 1.11, which has it, then 2.2 has #15, even if 2.1 waived it.
+- Should there be a way to say "all of 1.11's fixes but this one"? Today `revert` does that only for a
+  fix that the release also inherits. For any other, the rest still have to be copied one by one.
 
 ## Rules that must always hold
 1. A higher version number alone never counts as having a fix. A release has one only if it, or a
-   release that it was built from, applied it.
+   release that it was built from, applied it, by a `fix` row or by including a release that has it.
 2. The fixes that I start with, plus those gained and minus those lost, are exactly the fixes that
    I end up with.
-3. A reverted fix stays absent until it's applied again.
+3. A reverted fix stays absent until it's applied again. The release that reverts it lacks it,
+   whatever that release includes, and in whichever order the rows are.
 4. When I ask what a release is missing, I hear of every upgrade to it that takes a fix away, and
    of no other.
 5. No answer comes from a changelog whose dates contradict the order of its labels.
@@ -21,7 +26,10 @@ None.
 9. A waiver never changes which fixes a release has.
 10. A plan never hides what users lose today: plain `missing` checks each line's newest dated release,
     even if the line is retired or has an unreleased one.
-11. Waivers, unreleased releases and retired lines change no answer for a changelog that has none.
+11. Waivers, unreleased releases, retired lines and `include` rows change no answer for a changelog
+    that has none.
+12. An `include` row never takes a fix away from a release.
+13. An `include` row never brings a fix that the named release lacks.
 
 ## Other rules
 - Only the first mistake that's found in a changelog is reported, with its line number.
@@ -29,13 +37,15 @@ None.
 - Labels, line names and ids are compared exactly, including case. They can't have control
   characters, or invisible ones such as a zero-width space.
 - Any kind of space separates words, even a no-break space, and is shown as a plain one.
-- A release's date is compared only with those that it was built on, or whose labels it adds a suffix
-  to, because an old line is rightly patched after a newer one has come out.
+- A release's date is compared only with those that it was built on, that its `include` rows name, or
+  whose labels it adds a suffix to, because an old line is rightly patched after a newer one has come out.
 - A suffix is any ending that doesn't start with a digit, so `1.1.1` adds one to `1.1`, and `1.10`
   doesn't.
 - No label or line name may be declared twice.
 - A release may both revert and waive a fix. Any other second mention is refused, at the later row.
-- Reverting a fix that the release doesn't inherit is refused. Applying one that it does is allowed.
+- Reverting a fix that the release doesn't inherit is refused, even if it's included. Applying one that
+  it does inherit is allowed.
+- A release may include the same release twice.
 - Waiving a fix that's still waived is allowed, and the nearer reason is shown.
 - A fix is shown with the description from the lowest release that gives one. A reason isn't one.
 - `notes` shows the destination's waivers on a downgrade too.
