@@ -12,12 +12,16 @@ pub data Change { action: Action, note: Text, line_number: Int }
 // Says that a release does without a fix on purpose. It changes nothing, so it isn't a Change.
 pub data Waiver { reason: Text, line_number: Int }
 
+// Gives a release the fixes of the one with this label, without making it built on that one.
+pub data Include { label: Text, line_number: Int }
+
 pub data Release {
   label: Text,
   stamp: Stamp,
   line: Line,
   changes: Map<Text, Change> = Map(),  // by the fix's id
   waivers: Map<Text, Waiver> = Map(),  // likewise
+  includes: List<Include> = [],
   line_number: Int,
 }
 
@@ -85,7 +89,9 @@ fn Parser.read_row(edit self, row: Str) {
     ["revert", id, ..] => @add_change(:revert, id, words[2..])
     ["waive", id, ..] => @add_waiver(id, words[2..])
     ["fix" | "revert" | "waive"] => fail @mistake("expected a fix's id after `{words[0]}`")
-    else => fail @mistake("expected `line`, `release`, `fix`, `revert` or `waive`")
+    ["include", label] => @add_include(label)
+    ["include", ..] => fail @mistake("expected `include RELEASE`")
+    else => fail @mistake("expected `line`, `release`, `fix`, `include`, `revert` or `waive`")
   }
 }
 
@@ -107,7 +113,7 @@ fn Parser.start_release(edit self, label: Str, date: Str) {
 }
 
 fn Parser.add_change(edit self, action: Action, id: Str, note_words: [Str]) {
-  last = @release_above(action.name)
+  last = @release_above("a {action.name}")
   fix = @checked_name(id)
   @check_single_id(id, note_words)
   release = @releases[last]
@@ -120,7 +126,7 @@ fn Parser.add_change(edit self, action: Action, id: Str, note_words: [Str]) {
 }
 
 fn Parser.add_waiver(edit self, id: Str, reason_words: [Str]) {
-  last = @release_above("waiver")
+  last = @release_above("a waiver")
   fix = @checked_name(id)
   @check_single_id(id, reason_words)
   release = @releases[last]
@@ -132,10 +138,16 @@ fn Parser.add_waiver(edit self, id: Str, reason_words: [Str]) {
   @releases[last].waivers[fix] = Waiver { reason: note_of(reason_words), line_number: @line_number }
 }
 
+fn Parser.add_include(edit self, label: Str) {
+  last = @release_above("an include")
+  include = Include { label: @checked_name(label), line_number: @line_number }
+  @releases[last].includes.push(include)
+}
+
 // Returns the position of the release that the current row belongs to.
 fn Parser.release_above(self, row_kind: Str) -> Int {
   if @releases.is_empty() or @line != @releases[@releases.size - 1].line {
-    fail @mistake("a {row_kind} needs a `release` above it, in the same line")
+    fail @mistake("{row_kind} needs a `release` above it, in the same line")
   }
 
   @releases.size - 1

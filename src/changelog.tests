@@ -74,7 +74,8 @@ fn refusal(text: Str) -> Text {
 }
 
 test "a malformed row is refused" {
-  expect refusal("{opening}fixed A") == "3: expected `line`, `release`, `fix`, `revert` or `waive`"
+  expect refusal("{opening}fixed A")
+    == "3: expected `line`, `release`, `fix`, `include`, `revert` or `waive`"
   expect refusal("line a of 1.0")
     == "1: expected `line NAME` or `line NAME from RELEASE`, then perhaps `retired`"
   expect refusal("line a\nrelease 1.0")
@@ -90,7 +91,7 @@ test "no part of a row is silently dropped" {
   expect refusal("line a from 1.0 1.1")
     == "1: expected `line NAME` or `line NAME from RELEASE`, then perhaps `retired`"
   expect refusal("{opening}revert#12")
-    == "3: expected `line`, `release`, `fix`, `revert` or `waive`"
+    == "3: expected `line`, `release`, `fix`, `include`, `revert` or `waive`"
 }
 
 test "a row that's out of place is refused" {
@@ -134,6 +135,22 @@ test "a release mentions a fix twice only to revert and waive it" {
     expect release.changes.get("A")?.action == Action.revert and release.waivers.has("A")
     expect refusal("{both}\n{each(rows)}") == "5: 1.0 already mentions A"
   }
+}
+
+test "include rows are kept in order, wherever they are among the others" {
+  release = parse("{opening}include 0.9\nfix A\ninclude 0.8")[0]
+  expect release.includes
+    == [Include { label: "0.9", line_number: 3 }, Include { label: "0.8", line_number: 5 }]
+  expect release.changes.keys() == ["A"]
+}
+
+test "an include needs a release, and exactly one label" {
+  misplaced = "an include needs a `release` above it, in the same line"
+  expect refusal("include 1.0") == "1: {misplaced}"
+  expect refusal("{opening}line b\ninclude 1.0") == "4: {misplaced}"
+
+  labels = each("", "0.8 0.9", "0.9 Why")
+  expect refusal("{opening}include {labels}") == "3: expected `include RELEASE`"
 }
 
 // Ways to write an id, with _ for a number. Only ids of the same form look alike.
@@ -238,6 +255,7 @@ test "no name can contain an invisible character" {
     "line b from _",
     "release _ 2026-02-01",
     "fix _",
+    "include _",
     "revert _ Why",
     "waive _ Why",
   )

@@ -1,5 +1,6 @@
 // Puts the releases in version order, and links each to its base: the release that it was built on.
 import ./changelog { Mistake, Release }
+import ./includes
 import ./stamp { Stamp }
 import ./versions { Ranking, Versions }
 
@@ -122,15 +123,18 @@ pub fn History.new(take releases: List<Release>) -> History {
     if succeeds and versions.answers_fit(ranking) { is_in_order(result.releases, ranking) }
   }
 
-  // Once sorted, they're accepted exactly if they're sound, in one style, and no pre-release is
-  // misplaced.
+  // Once sorted, they're accepted exactly if they're sound, in one style, no pre-release is
+  // misplaced, and each `include` row names a release that it may.
   claim every ranking: Ranking {
     every sorted: List<Release> {
       if versions.answers_fit(ranking)
           and is_permutation(sorted, old releases)
           and is_in_order(sorted, ranking) {
         succeeds
-          == (is_sound(sorted) and has_one_style(sorted) and not has_misplaced_prerelease(sorted))
+          == (is_sound(sorted)
+            and has_one_style(sorted)
+            and not has_misplaced_prerelease(sorted)
+            and includes.are_sound(sorted))
       }
     }
   }
@@ -151,6 +155,7 @@ pub fn History.new(take releases: List<Release>) -> History {
 
   bases = find_bases(releases)
   check_suffixes(releases, bases)
+  includes.check(releases)
   History { releases, bases }
 }
 

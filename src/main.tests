@@ -316,6 +316,63 @@ test "a check of nothing doesn't pass" with scenarios {
   })
 }
 
+test "an include of a later release is refused" with scenarios {
+  with_tool(() => {
+    write_file(
+      "log",
+      """
+        line 1.x
+        release 1.0 2026-01-01
+        release 1.1 2026-03-01
+        fix #1
+        line 2.x from 1.0
+        release 2.0 2026-02-01
+        include 1.1
+        """,
+    )
+    expect run_command("log check")
+      == refused("log:7: 2.0 can't include 1.1: it came out later, on 2026-03-01")
+  })
+}
+
+test "an include of a higher release is refused" with scenarios {
+  with_tool(() => {
+    write_file(
+      "log",
+      """
+        line 1.x
+        release 1.0 2026-01-01
+        release 1.1 2026-03-01
+        include 2.0
+        line 2.x from 1.0
+        release 2.0 2026-02-01
+        fix #1
+        """,
+    )
+    expect run_command("log missing")
+      == refused("log:4: 1.1 can't include 2.0: it isn't a lower version")
+  })
+}
+
+test "an include of no release is refused, whichever release is asked about" with scenarios {
+  with_tool(() => {
+    write_file(
+      "log",
+      """
+        line 1.x
+        release 1.0 2026-01-01
+        fix #1
+        line 2.x
+        release 2.0 2026-02-01
+        include 1.0
+        include 1.1
+        """,
+    )
+    expect run_command("log fixes 1.0")
+      == refused("log:7: 2.0 can't include 1.1: there's no such release")
+  })
+}
+
 test "a missing file or release is refused" with scenarios {
   with_tool(() => {
     expect run_command("x fixes 1.8") == refused("\"x\": no such file or folder")
@@ -484,7 +541,7 @@ test "a pre-release on the day of its final release doesn't hide a lost fix" wit
 test "a mistake anywhere in the changelog stops every answer" with scenarios {
   command = each("fixes 1.8", "notes 1.8 1.9", "missing", "check")
   (rows, message) = each(
-    ("oops", "26: expected `line`, `release`, `fix`, `revert` or `waive`"),
+    ("oops", "26: expected `line`, `release`, `fix`, `include`, `revert` or `waive`"),
     ("waive #300 Why", "26: 3.0 waives #300, but no lower release has that fix"),
     ("revert #31", "26: 3.0 reverts #31, but wasn't built on a release that has it"),
     (
