@@ -1,6 +1,7 @@
 // Works out which fixes a release contains.
 import ./changelog { Action, Mistake }
 import ./history { History, descends, predates }
+import ./holdings
 
 spec fn does(history: History, at: Int, action: Action, fix: Str) -> Bool {
   0 <= at < history.releases.size
@@ -8,18 +9,18 @@ spec fn does(history: History, at: Int, action: Action, fix: Str) -> Bool {
     and change.action == action
 }
 
-spec fn mentions(history: History, at: Int, fix: Str) -> Bool {
-  does(history, at, :fix, fix) or does(history, at, :revert, fix)
+// An `include` row stands for a `fix` row for each fix that it brings.
+spec fn applies(history: History, at: Int, fix: Str) -> Bool {
+  does(history, at, :fix, fix)
+    or history.has_release(at) and holdings.is_brought(history.releases, history.bases, at, fix)
 }
 
-// The definition that every answer is held to. A release has the fixes that it applies, and those
-// of its base that it doesn't revert.
-pub spec fn contains(history: History, at: Int, fix: Str) -> Bool {
-  decreases max(at, 0)
+spec fn mentions(history: History, at: Int, fix: Str) -> Bool {
+  applies(history, at, fix) or does(history, at, :revert, fix)
+}
 
-  if not 0 <= at < history.releases.size { return false }
-  if history.releases[at].changes.get(fix) is some(change) { return change.action is :fix }
-  history.bases[at] is some(base) and contains(history, base, fix)
+pub spec fn contains(history: History, at: Int, fix: Str) -> Bool {
+  holdings.holds(history.releases, history.bases, at, fix)
 }
 
 // Whether some upgrade to a release takes a fix away.
@@ -29,7 +30,7 @@ pub spec fn takes_away(history: History, at: Int, fix: Str) -> Bool {
 
 pub proof fn a_higher_version_is_no_proof(history: History, at: Int, fix: Str) {
   require every other in 0..=at {
-    if descends(history.releases, at, other) { not does(history, other, :fix, fix) }
+    if descends(history.releases, at, other) { not applies(history, other, fix) }
   }
 
   claim not contains(history, at, fix)
@@ -43,7 +44,7 @@ pub proof fn a_higher_version_is_no_proof(history: History, at: Int, fix: Str) {
 pub proof fn a_reverted_fix_stays_absent(history: History, reverter: Int, at: Int, fix: Str) {
   require does(history, reverter, :revert, fix), descends(history.releases, at, reverter)
   require every other in reverter + 1..=at {
-    if descends(history.releases, at, other) { not does(history, other, :fix, fix) }
+    if descends(history.releases, at, other) { not applies(history, other, fix) }
   }
 
   claim not contains(history, at, fix)
@@ -99,34 +100,13 @@ pub fn fixes_in(history: History, at: Int) -> Set<Text> {
   require history.has_release(at)
   claim every fix: Text { result.has(fix) == contains(history, at, fix) }
 
-  // Going back from the release, the first mention of a fix settles it.
-  var present = Set<Text>(), reverted = Set<Text>()
-  var next: Int? = at
-  while next is some(current) {
-    invariant if next is some(rest) { history.has_release(rest) }
-    invariant every fix: Text {
-      contains(history, at, fix)
-        == (present.has(fix)
-          or not reverted.has(fix) and next is some(rest) and contains(history, rest, fix))
-    }
-
-    for fix, change in history.releases[current].changes {
-      match change.action {
-        :fix => if not reverted.has(fix) { present.add(fix) }
-        :revert => reverted.add(fix)
-      }
-    }
-
-    next = history.bases[current]
-  }
-
-  present
+  holdings.list(history.releases, history.bases, history.brought, at)
 }
 
 // Returns the nearest release that applies or reverts a fix, going back from `at` itself.
 pub fn last_mention(history: History, at: Int, fix: Str) -> Int? {
   require history.has_release(at)
-  claim contains(history, at, fix) == (result is some(found) and does(history, found, :fix, fix))
+  claim contains(history, at, fix) == (result is some(found) and applies(history, found, fix))
 
   // What's found is in the release's own past, and nothing there mentions the fix after it.
   claim if result is some(found) {
@@ -147,7 +127,7 @@ pub fn last_mention(history: History, at: Int, fix: Str) -> Int? {
   }
 
   var current = at
-  while not history.releases[current].changes.has(fix) {
+  while not history.releases[current].changes.has(fix) and not history.brought[current].has(fix) {
     invariant contains(history, current, fix) == contains(history, at, fix)
     invariant every other in 0..=current {
       descends(history.releases, at, other) == descends(history.releases, current, other)
@@ -207,5 +187,5 @@ pub fn has_fix(history: History, at: Int, fix: Str) -> Bool {
   claim result == contains(history, at, fix)
 
   last_mention(history, at, fix) is some(found)
-    and history.releases[found].changes[fix].action is :fix
+    and (history.brought[found].has(fix) or history.releases[found].changes[fix].action is :fix)
 }

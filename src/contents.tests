@@ -46,3 +46,34 @@ test "a release that inherits nothing has nothing to revert" {
   text = "{example.text()}line rewrite\nrelease 4.0 2026-11-01\nrevert #12"
   expect check_reverts(History.new(changelog.parse(text))) fails Mistake { line_number: 28, .. }
 }
+
+// Lists the fixes of a release 3.1, which follows the example's 3.0 and has these rows.
+fn fixes_with(rows: [Str]) -> Text {
+  text = "{example.text()}release 3.1 2026-11-01\n" + rows.join("\n")
+  history = History.new(changelog.parse(text))
+  check_reverts(history) catch mistake { return mistake.message }
+  fixes_in(history, history.find("3.1") else panic("it was just added")).keys().join(" ")
+}
+
+test "an include applies a reverted fix again, and leaves an inherited one in its place" {
+  expect fixes_with(["include 1.11"]) == "#31 #15 #40 CVE-2026-1701 #20 #12"
+}
+
+test "an include may bring nothing new" {
+  expect fixes_with(["include 3.0", "include 1.8", "include 1.8"]) == fixes_with([])
+}
+
+test "the named release's reverts don't come over" {
+  rows = each(["include 1.9", "include 2.1"], ["include 2.1", "include 1.9"])
+  expect fixes_with(rows) == "#15 #40 CVE-2026-1701 #20 #12"
+}
+
+test "a release's own revert outranks its include, in either order" {
+  rows = each(["include 1.8", "revert #12"], ["revert #12", "include 1.8"])
+  expect fixes_with(rows) == "#40 CVE-2026-1701 #20"
+}
+
+test "a fix that's included but not inherited can't be reverted" {
+  expect fixes_with(["include 1.11", "revert #31"])
+    == "3.1 reverts #31, but wasn't built on a release that has it"
+}

@@ -1,11 +1,17 @@
 // Puts the releases in version order, and links each to its base: the release that it was built on.
 import ./changelog { Mistake, Release }
+import ./holdings
 import ./includes
 import ./stamp { Stamp }
 import ./versions { Ranking, Versions }
 
 // A release is referred to by its position in `releases`, so a higher position is an upgrade.
-pub type History { pub readonly releases: List<Release>, pub readonly bases: List<Int?> }
+pub type History {
+  pub readonly releases: List<Release>,
+  pub readonly bases: List<Int?>,
+  pub readonly brought: List<Set<Text>>,  // the included fixes that each would otherwise lack
+  pub readonly is_any_brought: Bool,      // lets a hot loop skip `brought`
+}
   claim @bases.size == @releases.size
   claim every at in 0..@bases.size {
     if @bases[at] is some(base) { 0 <= base < at }
@@ -14,6 +20,9 @@ pub type History { pub readonly releases: List<Release>, pub readonly bases: Lis
   claim is_sound(@releases)
   claim has_one_style(@releases)
   claim not has_misplaced_prerelease(@releases)
+  claim @brought.size == @releases.size
+  claim @is_any_brought or every fixes in @brought { fixes.is_empty() }
+  claim holdings.are_brought(@releases, @bases, @brought)
 
 // A release's base is the one before it in its line. If there's none, it's the line's branch point.
 spec fn declared_base(releases: [Release], at: Int) -> Int? {
@@ -155,8 +164,8 @@ pub fn History.new(take releases: List<Release>) -> History {
 
   bases = find_bases(releases)
   check_suffixes(releases, bases)
-  includes.check(releases)
-  History { releases, bases }
+  brought = includes.find_brought(releases, bases)
+  History { releases, bases, brought, is_any_brought: brought.any(fixes => not fixes.is_empty()) }
 }
 
 proof fn there_is_one_order(one: [Release], other: [Release], ranking: Ranking) {

@@ -1,5 +1,6 @@
-// Checks the `include` rows. Releases are in version order here.
+// Checks the `include` rows, and works out what they bring. Releases are in version order here.
 import ./changelog { Include, Mistake, Release }
+import ./holdings { are_brought }
 
 // Whether a label is that of a lower release, which isn't dated after the release `at`.
 spec fn can_include(releases: [Release], at: Int, label: Str) -> Bool {
@@ -16,13 +17,50 @@ pub spec fn are_sound(releases: [Release]) -> Bool {
   }
 }
 
-pub fn check(releases: [Release]) {
+// Returns, for each release, the included fixes that it would otherwise lack, in the order that
+// `fixes` lists them.
+pub fn find_brought(releases: [Release], bases: [Int?]) -> List<Set<Text>> {
   proved require releases.all_distinct(release => release.label)
+  proved require holdings.are_bases(releases, bases)
   claim succeeds == are_sound(releases)
-
-  for at, release in releases {
-    for include in release.includes { _ = find_named(releases, at, include) }
+  claim if succeeds {
+    result.size == releases.size and are_brought(releases, bases, result)
   }
+
+  var brought = List<Set<Text>>()
+  for at in 0..releases.size { brought.push(brought_to(releases, bases, brought, at)) }
+  brought
+}
+
+// `brought` has those of all the lower releases.
+fn brought_to(releases: [Release], bases: [Int?], brought: [Set<Text>], at: Int) -> Set<Text> {
+  require 0 <= at < releases.size
+  proved require releases.all_distinct(release => release.label)
+  proved require brought.size == at and are_brought(releases, bases, brought)
+  claim succeeds
+    == every include in releases[at].includes { can_include(releases, at, include.label) }
+  claim if succeeds {
+    every fix: Text {
+      result.has(fix) == holdings.is_brought(releases, bases, at, fix)
+    }
+  }
+
+  release = releases[at]
+  var included = Set<Text>()
+  for include in release.includes {
+    included.add_all(holdings.list(releases, bases, brought, find_named(releases, at, include)))
+  }
+
+  // Most releases include nothing, and listing what they inherit would be slow.
+  if included.is_empty() { return included }
+
+  inherited = if bases[at] is some(base) {
+    holdings.list(releases, bases, brought, base)
+  } else {
+    Set<Text>()
+  }
+
+  included.filter(fix => not inherited.has(fix) and not release.changes.has(fix))
 }
 
 fn find_named(releases: [Release], at: Int, include: Include) -> Int {

@@ -316,6 +316,176 @@ test "a check of nothing doesn't pass" with scenarios {
   })
 }
 
+test "check counts included fixes" with scenarios {
+  with_tool(() => {
+    write_file(
+      "log",
+      """
+        line 1.x
+        release 1.9 2026-01-10
+        fix #1 Crash on load
+        release 1.10 2026-03-01
+        fix #2 Wrong times
+        release 1.11 2026-04-01
+        fix #3 Lost names
+        release 1.12 2026-05-01
+        fix #4 Slow start
+        line 2.x from 1.9
+        release 2.0 2026-02-01
+        fix #5 Bad colors
+        release 2.1 2026-04-01
+        include 1.11
+        release 2.2 unreleased
+        include 1.12
+        """,
+    )
+    expect run_command("log check 2.1 2.2") == printed(
+      """
+        2.1 needs 1 fix:
+          #4  Slow start
+            never carried into 2.1
+            lost by upgrading from 1.12
+
+        2.2 passes.
+        """,
+      exit_code: 1,
+    )
+  })
+}
+
+test "fixes lists a release's own, then the included, then the inherited" with scenarios {
+  with_tool(() => {
+    write_file(
+      "log",
+      """
+        line 3.x from 1.0
+        release 3.0 2026-06-01
+        include 2.0
+        fix #3 Described here
+        include 1.2
+        include 1.0
+        fix #9
+        line 1.x retired
+        release 1.0 2026-01-01
+        fix #1
+        release 1.1 2026-02-01
+        fix #2
+        release 1.2 2026-04-01
+        fix #3
+        fix #4
+        line 2.x from 1.1
+        release 2.0 2026-03-01
+        fix #5
+        """,
+    )
+    expect run_command("log fixes 3.0") == printed("""
+      3.0 has 6 fixes:
+        #3  Described here
+        #9
+        #5
+        #2
+        #4
+        #1
+      """)
+  })
+}
+
+test "included fixes are inherited, and can be included again" with scenarios {
+  with_tool(() => {
+    write_file(
+      "log",
+      """
+        line 1.x
+        release 1.0 2026-01-01
+        fix #1 Crash on load
+        line 2.x
+        release 2.0 2026-02-01
+        include 1.0
+        fix #2 Wrong times
+        line 3.x
+        release 3.0 2026-03-01
+        release 3.1 2026-04-01
+        include 2.0
+        release 3.2 2026-05-01
+        fix #3 Lost names
+        """,
+    )
+    expect run_command("log notes 3.0 3.2") == printed("""
+      Upgrading from 3.0 to 3.2
+
+      Gains 3 fixes:
+        #3  Lost names
+        #2  Wrong times
+        #1  Crash on load
+
+      Loses no fixes.
+      """)
+  })
+}
+
+test "an included release's waivers stay behind" with scenarios {
+  with_tool(() => {
+    write_file(
+      "log",
+      """
+        line 1.x retired
+        release 1.0 2026-01-01
+        release 1.1 2026-02-01
+        fix #1 Old installer hangs
+        line 2.x from 1.0
+        release 2.0 2026-03-01
+        waive #1 The installer is gone
+        fix #2 Wrong times
+        line 3.x from 1.0
+        release 3.0 2026-04-01
+        include 2.0
+        """,
+    )
+    expect run_command("log check") == printed(
+      """
+        2.0 passes (1 waived).
+
+        3.0 needs 1 fix:
+          #1  Old installer hangs
+            never carried into 3.0
+            lost by upgrading from 1.1
+        """,
+      exit_code: 1,
+    )
+  })
+}
+
+test "an included fix makes a waiver lapse" with scenarios {
+  with_tool(() => {
+    write_file(
+      "log",
+      """
+        line 1.x
+        release 1.0 2026-01-01
+        release 1.1 2026-02-01
+        fix #1 Crash on load
+        line 2.x from 1.0
+        release 2.0 2026-03-01
+        waive #1 Not ready yet
+        release 2.1 2026-04-01
+        include 1.1
+        line 3.x from 2.0
+        release 3.0 2026-05-01
+        """,
+    )
+    expect run_command("log check 3.0") == printed(
+      """
+        3.0 needs 1 fix:
+          #1  Crash on load
+            never carried into 3.0
+            waiver in 2.0 lapsed: 2.1 has the fix
+            lost by upgrading from 1.1, 2.1
+        """,
+      exit_code: 1,
+    )
+  })
+}
+
 test "an include of a later release is refused" with scenarios {
   with_tool(() => {
     write_file(

@@ -147,7 +147,7 @@ fn applied_below(history: History, end: Int) -> Set<Text> {
   applied
 }
 
-// Adds a release's fixes to those of all the lower releases.
+// Adds a release's fixes to those of all the lower releases, which have any that it includes.
 pub fn add_applied(history: History, at: Int, edit applied: Set<Text>) {
   require history.has_release(at)
   proved require are_held_below(history, at, applied)
@@ -164,15 +164,14 @@ pub fn holders_below(history: History, end: Int, fix: Str) -> List<Bool> {
 
   claim result.size == end and every at in 0..end { result[at] == contains(history, at, fix) }
 
-  var holders = List<Bool>()
+  var holders = List.filled(end, false)
   for at in 0..end {
-    has_fix = if history.releases[at].changes.get(fix) is some(change) {
+    holders[at] = if history.releases[at].changes.get(fix) is some(change) {
       change.action is :fix
     } else {
       history.bases[at] is some(base) and holders[base]
+        or history.is_any_brought and history.brought[at].has(fix)
     }
-
-    holders.push(has_fix)
   }
 
   holders

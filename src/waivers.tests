@@ -25,6 +25,11 @@ test "a release can't waive a fix that it has" {
   expect refusal(["waive #12 Why"]) == "26: 3.0 waives #12, but has that fix"
 }
 
+test "a release can't waive a fix that it includes, unless it reverts it" {
+  expect refusal(["waive #31 Why", "include 1.11"]) == "26: 3.0 waives #31, but has that fix"
+  expect refusal(["waive #12 Why", "include 1.11", "revert #12"]) == "accepted"
+}
+
 test "some lower release has to have a waived fix, even if it's only planned" {
   unknown = "26: 3.0 waives #50, but no lower release has that fix"
   expect refusal(["waive #50 Why"]) == unknown

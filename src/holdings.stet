@@ -1,0 +1,80 @@
+// Which fixes a release holds. This takes a History's lists one by one, since `include` rows need
+// the answer while the History is still being made. Everything else asks contents.stet.
+import ./changelog { Release }
+
+// Whether the release `at` has an `include` row for the lower release `named`.
+pub spec fn includes(releases: [Release], at: Int, named: Int) -> Bool {
+  0 <= named < at < releases.size
+    and any include in releases[at].includes { include.label == releases[named].label }
+}
+
+// The definition that every answer is held to. A release has the fixes that it applies, and those
+// of its base and of the releases that it includes, unless it reverts them.
+pub spec fn holds(releases: [Release], bases: [Int?], at: Int, fix: Str) -> Bool {
+  decreases max(at, 0)
+
+  if not 0 <= at < min(releases.size, bases.size) { return false }
+  if releases[at].changes.get(fix) is some(change) { return change.action is :fix }
+  if bases[at] is some(base) and 0 <= base < at and holds(releases, bases, base, fix) {
+    return true
+  }
+
+  any named in 0..at {
+    includes(releases, at, named) and holds(releases, bases, named, fix)
+  }
+}
+
+// Whether a release has a fix that it would lack without its `include` rows.
+pub spec fn is_brought(releases: [Release], bases: [Int?], at: Int, fix: Str) -> Bool {
+  require 0 <= at < releases.size, at < bases.size
+
+  holds(releases, bases, at, fix)
+    and not releases[at].changes.has(fix)
+    and not (bases[at] is some(base) and holds(releases, bases, base, fix))
+}
+
+pub spec fn are_bases(releases: [Release], bases: [Int?]) -> Bool {
+  bases.size == releases.size and every at in 0..bases.size {
+    if bases[at] is some(base) { 0 <= base < at }
+  }
+}
+
+// Whether these are the fixes that `include` rows bring to the first releases.
+pub spec fn are_brought(releases: [Release], bases: [Int?], brought: [Set<Text>]) -> Bool {
+  are_bases(releases, bases) and brought.size <= releases.size and every at in 0..brought.size {
+    every fix: Text { brought[at].has(fix) == is_brought(releases, bases, at, fix) }
+  }
+}
+
+// Returns a release's own fixes, then those that are brought to it, and then its base's likewise.
+pub fn list(releases: [Release], bases: [Int?], brought: [Set<Text>], at: Int) -> Set<Text> {
+  proved require 0 <= at < brought.size and are_brought(releases, bases, brought)
+  claim every fix: Text { result.has(fix) == holds(releases, bases, at, fix) }
+
+  // Going back from the release, the first mention of a fix settles it.
+  var present = Set<Text>(), reverted = Set<Text>()
+  var next: Int? = at
+  while next is some(current) {
+    invariant if next is some(rest) { 0 <= rest <= at }
+    invariant every fix: Text {
+      holds(releases, bases, at, fix)
+        == (present.has(fix)
+          or not reverted.has(fix) and next is some(rest) and holds(releases, bases, rest, fix))
+    }
+
+    for fix, change in releases[current].changes {
+      match change.action {
+        :fix => if not reverted.has(fix) { present.add(fix) }
+        :revert => reverted.add(fix)
+      }
+    }
+
+    for fix in brought[current] {
+      if not reverted.has(fix) { present.add(fix) }
+    }
+
+    next = bases[current]
+  }
+
+  present
+}
