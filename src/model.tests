@@ -13,6 +13,7 @@ data Step {
   retires: Bool,  // whether a new branch is retired, if it gets nothing unreleased
   skip: u8,  // how many version numbers to leave for other branches
   edits: [Edit; 3],  // one for each fix
+  includes: [u8?; 2],  // picks lower releases to include, above and below those rows
   excuses: [Excuse; 3],  // where it waives each fix, if an upgrade to it takes that away
   has_notes: Bool,  // whether its rows have descriptions and reasons
   place: u8,  // where it's listed in its line, and where a new line is listed in the file
@@ -33,6 +34,10 @@ fn When.is_surely_before(self, other: When) -> Bool {
   (@year, @hour else 24) < (other.year, other.hour else 0)
 }
 
+fn When.as_too_late(self) -> Text {
+  if self == unreleased { "is unreleased" } else { "came out later, on {@written()}" }
+}
+
 data Source {
   fixes: List<Text> = [],  // the most recently applied first
   reverted_in: Map<Text, Text> = Map(),
@@ -43,7 +48,8 @@ data Shipped {
   number: Int,
   label: Text,
   when: When,
-  past: List<(Text, When)>,  // the releases that its source came through, nearest first
+  past: List<(Text, When)>,      // the releases that its source came through, nearest first
+  included: List<(Text, When)>,  // in the order of their rows
   source: Source,
   heading: Text,  // the `line` row, if it's the first of its branch
   entry: Text,
@@ -82,11 +88,18 @@ fn act_out(steps: [Step], dates: [When], label_of: fn(Int) -> Text) -> List<Ship
       []
     }
 
-    entry = "release {label} {when.written()}\n" + source.change(label, step)
-    shipped.push(Shipped { step, number, label, when, past, source, heading, entry })
+    lower = shipped.filter(release => release.number < number)
+    named = step.includes.filter_map(pick => picked(lower, pick))
+    included = named.map(release => (release.label, release.when))
+    entry = "release {label} {when.written()}\n" + source.change(label, step, named)
+    shipped.push(Shipped { step, number, label, when, past, included, source, heading, entry })
   }
 
   shipped.map(release => release.with_waivers(shipped)).sorted_by(release => release.number)
+}
+
+fn picked(releases: [Shipped], pick: u8?) -> Shipped? {
+  if releases.is_empty() { none } else { releases[Int(try pick) % releases.size] }
 }
 
 fn has_a_plan(steps: [Step], dates: [When], branch: Int) -> Bool {
@@ -132,8 +145,9 @@ fn write_changelog(shipped: [Shipped]) -> Text {
   log
 }
 
-// Returns the changelog's rows for the edits.
-fn Source.change(edit self, label: Str, step: Step) -> Text {
+// Returns the changelog's rows for the edits, and for including the `named` releases.
+fn Source.change(edit self, label: Str, step: Step, named: [Shipped]) -> Text {
+  carried = named.flat_map(release => release.source.fixes).filter(fix => not @fixes.has(fix))
   var rows = "", applied = List<Text>()
   for number, choice in step.edits {
     fix = "F{number}"
@@ -149,7 +163,14 @@ fn Source.change(edit self, label: Str, step: Step) -> Text {
     }
   }
 
+  for fix in carried { applied.push_unique(fix) }
   @fixes = applied + @fixes
+
+  for index, release in named {
+    row = "include {release.label}\n"
+    rows = if index == 0 { row + rows } else { rows + row }
+  }
+
   rows
 }
 
@@ -319,13 +340,7 @@ fn Shipped.date_mistake(self) -> (Text, Text)? {
   if not @heading.is_empty() {
     (later, when) = try @past.first_where(((_, other)) => @when.is_surely_before(other))
     subject = if later == base { "it" } else { "it builds on {later}, which" }
-    problem = if when == unreleased {
-      "is unreleased"
-    } else {
-      "came out later, on {when.written()}"
-    }
-
-    return (@heading, "{@label} can't branch from {base}: {subject} {problem}")
+    return (@heading, "{@label} can't branch from {base}: {subject} {when.as_too_late()}")
   }
 
   if base_when.is_surely_before(@when) { return none }
@@ -358,12 +373,23 @@ fn Shipped.out_of_order(
   (@entry, "{@label} sorts after {lower} but {problem}")
 }
 
+fn refusal_below(text_above: Str, message: Str) -> CommandResult {
+  line_number = text_above.count("\n") + 1
+  CommandResult { exit_code: 2, stderr: "lost-fixes: log:{line_number}: {message}\n" }
+}
+
+fn Shipped.include_refusal(self, log: Str) -> CommandResult? {
+  (later, when) = try @included.first_where(((_, other)) => @when.is_surely_before(other))
+  above = log.cut_text(@entry).0 + @entry.cut_text("include {later}\n").0
+  refusal_below(above, "{@label} can't include {later}: it {when.as_too_late()}")
+}
+
 fn expected_refusal(shipped: [Shipped], log: Str) -> CommandResult? {
   mistakes = shipped.filter_map(release => release.date_mistake())
     + shipped.filter_map(release => release.suffix_mistake(shipped))
-  (row, message) = try mistakes.first()
-  line_number = log.cut_text(row).0.count("\n") + 1
-  CommandResult { exit_code: 2, stderr: "lost-fixes: log:{line_number}: {message}\n" }
+  (row, message) =
+    mistakes.first() else return shipped.filter_map(release => release.include_refusal(log)).first()
+  refusal_below(log.cut_text(row).0, message)
 }
 
 type Steps = List<Step> where 1 <= it.size <= 12
