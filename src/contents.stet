@@ -9,10 +9,19 @@ spec fn does(history: History, at: Int, action: Action, fix: Str) -> Bool {
     and change.action == action
 }
 
-// An `include` row stands for a `fix` row for each fix that it brings.
+spec fn includes(history: History, at: Int, named: Int) -> Bool {
+  holdings.includes(history.releases, at, named)
+}
+
+// An `include` row stands for a `fix` row for each of the named release's fixes that isn't
+// inherited or reverted.
 spec fn applies(history: History, at: Int, fix: Str) -> Bool {
-  does(history, at, :fix, fix)
-    or history.has_release(at) and holdings.is_brought(history.releases, history.bases, at, fix)
+  if does(history, at, :fix, fix) { return true }
+  if not 0 <= at < history.releases.size or does(history, at, :revert, fix) { return false }
+  if history.bases[at] is some(base) and contains(history, base, fix) { return false }
+  any named in 0..at {
+    includes(history, at, named) and contains(history, named, fix)
+  }
 }
 
 spec fn mentions(history: History, at: Int, fix: Str) -> Bool {
@@ -55,25 +64,78 @@ pub proof fn a_reverted_fix_stays_absent(history: History, reverter: Int, at: In
   }
 }
 
-// Two histories whose releases make the same changes on the same bases have the same fixes,
-// whatever each of them waives.
-pub proof fn waivers_change_no_fixes(one: History, other: History, at: Int, fix: Str) {
-  require one.bases == other.bases
-  require every release in 0..=at {
+// Only its own revert keeps an included fix out of a release.
+pub proof fn an_include_brings_every_fix(history: History, at: Int, named: Int, fix: Str) {
+  require includes(history, at, named), contains(history, named, fix)
+  claim contains(history, at, fix) == not does(history, at, :revert, fix)
+}
+
+// Whether the releases up to `last` make the same changes on the same bases.
+spec fn change_alike(one: History, other: History, last: Int, fix: Str) -> Bool {
+  one.bases == other.bases and every release in 0..=last {
     every action: Action {
       does(one, release, action, fix) == does(other, release, action, fix)
     }
   }
+}
 
-  claim contains(one, at, fix) == contains(other, at, fix)
+// Adding `include` rows, anywhere, leaves every release with all the fixes that it had.
+pub proof fn an_include_takes_no_fix_away(before: History, after: History, at: Int, fix: Str) {
+  require change_alike(before, after, at, fix)
+  require every release in 0..=at {
+    every named in 0..release {
+      if includes(before, release, named) { includes(after, release, named) }
+    }
+  }
+
+  claim if contains(before, at, fix) { contains(after, at, fix) }
   decreases max(at, 0)
 
-  if one.has_release(at) and one.bases[at] is some(base) {
-    waivers_change_no_fixes(one, other, base, fix)
+  prove every lower in 0..at {
+    if contains(before, lower, fix) { contains(after, lower, fix) }
+  } by {
+    an_include_takes_no_fix_away(before, after, lower, fix)
   }
 }
 
-// No release is credited with the fixes of one that came out after it.
+// Adding `include` rows for releases that lack a fix gives that fix to no release.
+pub proof fn an_include_invents_no_fix(before: History, after: History, at: Int, fix: Str) {
+  require change_alike(before, after, at, fix)
+  require every release in 0..=at {
+    every named in 0..release {
+      if includes(after, release, named) {
+        includes(before, release, named) or not contains(before, named, fix)
+      }
+    }
+  }
+
+  claim if contains(after, at, fix) { contains(before, at, fix) }
+  decreases max(at, 0)
+
+  prove every lower in 0..at {
+    if contains(after, lower, fix) { contains(before, lower, fix) }
+  } by {
+    an_include_invents_no_fix(before, after, lower, fix)
+  }
+}
+
+// Two histories whose releases have the same changes, bases and includes have the same fixes,
+// whatever each of them waives.
+pub proof fn waivers_change_no_fixes(one: History, other: History, at: Int, fix: Str) {
+  require change_alike(one, other, at, fix)
+  require every release in 0..=at {
+    every named in 0..release {
+      includes(one, release, named) == includes(other, release, named)
+    }
+  }
+
+  claim contains(one, at, fix) == contains(other, at, fix)
+
+  an_include_takes_no_fix_away(one, other, at, fix)
+  an_include_invents_no_fix(one, other, at, fix)
+}
+
+// No release inherits the fixes of one that came out after it.
 pub proof fn nothing_builds_on_a_later_release(history: History, at: Int, ancestor: Int) {
   require descends(history.releases, at, ancestor)
   claim not history.releases[at].stamp.is_before(history.releases[ancestor].stamp)

@@ -1,11 +1,14 @@
 // Which fixes a release holds. This takes a History's lists one by one, since `include` rows need
 // the answer while the History is still being made. Everything else asks contents.stet.
-import ./changelog { Release }
+import ./changelog { Include, Release }
+
+pub spec fn names(rows: [Include], release: Release) -> Bool {
+  any include in rows { include.label == release.label }
+}
 
 // Whether the release `at` has an `include` row for the lower release `named`.
 pub spec fn includes(releases: [Release], at: Int, named: Int) -> Bool {
-  0 <= named < at < releases.size
-    and any include in releases[at].includes { include.label == releases[named].label }
+  0 <= named < at < releases.size and names(releases[at].includes, releases[named])
 }
 
 // The definition that every answer is held to. A release has the fixes that it applies, and those
@@ -62,14 +65,45 @@ pub fn list(releases: [Release], bases: [Int?], brought: [Set<Text>], at: Int) -
           or not reverted.has(fix) and next is some(rest) and holds(releases, bases, rest, fix))
     }
 
-    for fix, change in releases[current].changes {
+    prove every fix: Text {
+      brought[current].has(fix) == is_brought(releases, bases, current, fix)
+    }
+
+    prove every fix: Text {
+      holds(releases, bases, current, fix)
+        == if releases[current].changes.get(fix) is some(change) {
+          change.action is :fix
+        } else {
+          brought[current].has(fix)
+            or bases[current] is some(base) and holds(releases, bases, base, fix)
+        }
+    }
+
+    changes = releases[current].changes
+    for fix, change in changes {
+      invariant every other: Text {
+        holds(releases, bases, at, other)
+          == (present.has(other)
+            or not reverted.has(other) and holds(releases, bases, current, other))
+      }
+
+      invariant every other, _ in changes {
+        _rest.has(other) or present.has(other) or reverted.has(other)
+      }
+
       match change.action {
         :fix => if not reverted.has(fix) { present.add(fix) }
         :revert => reverted.add(fix)
       }
     }
 
-    for fix in brought[current] {
+    included = brought[current]
+    for fix in included {
+      invariant every other in present { holds(releases, bases, at, other) }
+      invariant every other in included {
+        _rest.has(other) or present.has(other) or reverted.has(other)
+      }
+
       if not reverted.has(fix) { present.add(fix) }
     }
 

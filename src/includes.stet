@@ -47,7 +47,14 @@ fn brought_to(releases: [Release], bases: [Int?], brought: [Set<Text>], at: Int)
 
   release = releases[at]
   var included = Set<Text>()
-  for include in release.includes {
+  for index, include in release.includes {
+    invariant every fix: Text {
+      included.has(fix) == any named in 0..at {
+        holdings.names(release.includes[..index], releases[named])
+          and holdings.holds(releases, bases, named, fix)
+      }
+    }
+
     included.add_all(holdings.list(releases, bases, brought, find_named(releases, at, include)))
   }
 
