@@ -132,6 +132,8 @@ pub proof fn waivers_change_no_fixes(one: History, other: History, at: Int, fix:
   claim contains(one, at, fix) == contains(other, at, fix)
 
   an_include_takes_no_fix_away(one, other, at, fix)
+
+  // That shows that `other` has each fix of `one`, and this that it has no more.
   an_include_invents_no_fix(one, other, at, fix)
 }
 

@@ -100,9 +100,6 @@ pub fn list(releases: [Release], bases: [Int?], brought: [Set<Text>], at: Int) -
     included = brought[current]
     for fix in included {
       invariant every other in present { holds(releases, bases, at, other) }
-      invariant every other in included {
-        _rest.has(other) or present.has(other) or reverted.has(other)
-      }
 
       if not reverted.has(fix) { present.add(fix) }
     }
