@@ -59,3 +59,30 @@ diff - out <<END
     waiver in 2.7 lapsed: 3.0 has the fix
     lost by upgrading from 1.0, 3.0
 END
+
+# No line branches from another. Every 20th release includes its counterparts in the two lines below,
+# so a fix reaches the last line by a great many routes.
+awk 'BEGIN {
+  for (line = 1; line <= 10; line++) {
+    printf "line %d.x\n", line
+    for (n = 1; n <= 2000; n++) {
+      printf "release %d.%d 2026-01-01T00:%02d:%02d\n", line, n, n / 60, n % 60
+      printf "  fix F%d-%d\n", line, n
+      if (n % 20 == 0 && line > 1) printf "  include %d.%d\n", line - 1, n
+      if (n % 20 == 0 && line > 2) printf "  include %d.%d\n", line - 2, n
+    }
+  }
+}' > log
+
+"$PROGRAM" log fixes 10.2000 > out
+grep -qx '10.2000 has 20,000 fixes:' out
+
+"$PROGRAM" log notes 9.2000 10.1999 > out
+grep -qx 'Gains 1,999 fixes:' out
+grep -qx 'Loses 180 fixes:' out
+
+"$PROGRAM" log missing > out
+grep -qx '10.2000 is missing no fixes.' out
+
+"$PROGRAM" log check > out
+grep -qx '10.2000 passes.' out
