@@ -26,7 +26,8 @@ To check others, name them, as in `missing 2.0 2.1`, or add `--all`.
         lost by upgrading from 1.11, 2.2
 
 A fix that was reverted on purpose or waived still counts as missing, since the upgrade takes it away.
-There's no limit on a changelog's size, but `missing --all` gets slow at thousands of releases.
+There's no limit on a changelog's size, but `missing --all` gets slow at thousands of releases,
+and every command takes seconds at around 10,000 `include` rows.
 
 `check` is for stopping a release. It lists the missing fixes that aren't [waived](#waivers), and only
 counts the rest. It takes the newest release, dated or not, of each line that isn't retired, and it's
@@ -82,6 +83,7 @@ start with `#` are ignored.
 | `release LABEL DATE` | A release of the line above. DATE is like `2026-03-01` or `2026-03-01T14:30`. |
 | `release LABEL unreleased` | A release that's still being prepared. |
 | `fix ID [DESCRIPTION]` | The release above applies a fix, carries it over or reapplies it. |
+| `include RELEASE` | The release above gets [all the fixes](#includes) of that one. |
 | `revert ID [REASON]` | The release above takes a fix out. |
 | `waive ID REASON` | The release above does without a fix on purpose. |
 
@@ -111,6 +113,39 @@ An unreleased release is later than any date, and two of them have equal times. 
 most, and nothing dated is built on one. A retired line can't have one. Unreleased releases, and those
 of retired lines, count as the start of an upgrade like any other.
 
+### Includes
+
+`include 1.11` gives a release the fixes that 1.11 has, however it came by them, and releases that are
+built on it inherit them. Say that you add these rows at the example's end:
+
+    release 3.1 unreleased
+      include 1.11
+      fix #41 Empty folders are skipped
+
+`fixes` lists the release's own `fix` rows first, then the included fixes that it would otherwise lack,
+and then the inherited ones. Included fixes go by the order of their rows, and within a row as `fixes`
+lists them for the named release.
+
+    $ tmp/lost-fixes example.changelog fixes 3.1
+    3.1 has 7 fixes:
+      #41  Empty folders are skipped
+      #31  Wrong times on unpacked files
+      #15  Slow listing of large archives
+      #40  Links are followed when packing
+      CVE-2026-1701  Unpacking can write outside the folder
+      #20  Long names are cut short
+      #12  Crash on an empty archive
+
+Including a fix reapplies it, so #15 is back here, although 2.1 reverted it. A release's own `revert`
+row does keep a fix out, wherever the row is, but it still needs an inherited fix to undo.
+
+A release may have several `include` rows, anywhere among its others, even if they bring nothing new.
+It may also have a `fix` row for an included fix, say to describe it. It isn't built on the named
+release, whose waivers stay behind.
+
+The named release may be on any line, and anywhere in the file. It has to be lower than the release
+above, and can't be dated after it. Equal times are fine, and so is the same day if either has no time.
+
 ### Waivers
 
 A waiver is refused if it has no reason, if its release has the fix, or if no lower release has it. A
@@ -135,12 +170,16 @@ These hold for any list of releases, once it's been read:
   - Each is dated after the one before it in its line, and not before any that it was built on.
   - Each branch point is a release that's lower than its line's first.
   - Each whose label adds a suffix to another's is dated after that one, or was built on it.
+  - Each `include` row names a lower release that isn't dated later.
 - Only a line's newest release can be unreleased, and nothing dated is built on an unreleased one.
 - Their reverts are accepted exactly if each has an inherited fix to undo.
 - Their waivers are accepted exactly if each is for a fix that its release lacks and a lower one has.
-- A release has exactly the fixes that it applies, and those that it inherits and doesn't revert. So
-  a higher version number alone never gives it one, and a reverted fix stays out of every release
-  that's built on the revert until it's reapplied. Waivers make no difference to that.
+- A release has exactly the fixes of its `fix` rows, and those that it inherits or includes and doesn't
+  revert. So a higher version number alone never gives it one, and a reverted fix stays out of every
+  release that's built on the revert until a `fix` or `include` row reapplies it. Waivers make no
+  difference to that.
+- Adding `include` rows takes no fix away from any release, and gives none a fix that the named
+  releases lack.
 - The starting release's fixes, plus those gained and minus those lost, are exactly the
   destination's. Nothing is gained that was there already, or lost that wasn't.
 - `missing` picks exactly the releases that you name, or all of them, or every line's newest dated
@@ -171,9 +210,10 @@ the labels' order, assuming that C's answer is right and that `strverscmp` is a 
 
 ## What's only tested
 
-The C code, the rest of reading the file (including refusing two ids on a row, a second mention or a
-waiver with no reason), which mistake a refusal names, turning the results above into printed text in
-the right order, and turning a verdict or an error into the exit code. Four tests compare every
-command's whole output with an independent model. Their lines interleave, are listed in any order, may
-be retired, and have descriptions, reasons and waivers. In one of them the dates may contradict the
-labels, in another, labels with suffixes may share a day, and in a third, releases may be unreleased.
+The C code, the rest of reading the file (including refusing two ids on a row, a second mention, a
+waiver with no reason or an `include` without exactly one label), which mistake a refusal names, turning
+the results above into printed text in the right order, and turning a verdict or an error into the exit
+code. Four tests compare every command's whole output with an independent model. Their lines
+interleave, are listed in any order, may be retired, and have descriptions, reasons, waivers and
+includes. In one of them the dates may contradict the labels, in another, labels with suffixes may share
+a day, and in a third, releases may be unreleased.
