@@ -161,46 +161,64 @@ that has lapsed, as in `waiver in 2.1 lapsed: 2.2 has the fix`.
 
 ## What's proved
 
-These hold for any list of releases, once it's been read:
+These rules hold for any changelog, with two limits:
 
-- Each release is linked to the one before it in its line, and a line's first to its branch point, if
+- They start from the releases as they were read, and end at the answers that are worked out. Reading
+  the file and printing those answers are [only tested](#whats-only-tested).
+- "Lower" means lower by `strverscmp`, and only a move to a higher label counts as an upgrade. It puts
+  `2.0rc1` after `2.0.0`, so if those are on different lines, that upgrade can go unchecked.
+
+A release's "past" is the release itself and all that it was built on, but not those that it only
+includes.
+
+**Which changelogs are valid**
+
+- Each release is built on the one before it in its line, and a line's first on its branch point, if
   it has one.
-- The sorted releases are accepted exactly if all of these hold:
+- The releases are valid exactly if all of these hold:
   - Their labels have one style.
   - Each is dated after the one before it in its line, and not before any that it was built on.
   - Each branch point is a release that's lower than its line's first.
-  - Each whose label adds a suffix to another's is dated after that one, or was built on it.
+  - If a label adds a suffix to another, its release is dated after that one, or was built on it.
   - Each `include` row names a lower release that isn't dated later.
-- Only a line's newest release can be unreleased, and nothing dated is built on an unreleased one.
-- Their reverts are accepted exactly if each has an inherited fix to undo.
-- Their waivers are accepted exactly if each is for a fix that its release lacks and a lower one has.
-- A release has exactly the fixes of its `fix` rows, and those that it inherits or includes and doesn't
-  revert. So a higher version number alone never gives it one, and a reverted fix stays out of every
-  release that's built on the revert until a `fix` or `include` row reapplies it. Waivers make no
-  difference to that.
-- Adding `include` rows takes no fix away from any release, and gives none a fix that the named
-  releases lack.
+- A revert is valid exactly if it has an inherited fix to undo.
+- A waiver is valid exactly if its release lacks the fix and a lower release has it.
+- No two releases share a label.
+- Only a line's newest release can be unreleased, and not on a retired line. Nothing dated is built on
+  an unreleased release.
+
+**Which fixes a release has**
+
+- A release has the fixes of its `fix` rows, and those that it inherits or includes and doesn't revert.
+  It has no others, so a higher version number alone never gives it one. Waivers make no difference.
+- A reverted fix stays out of every release that's built on the revert, until a `fix` or `include` row
+  reapplies it.
+- Adding an `include` row takes no fix away from any release. It brings only fixes that the named
+  release has.
+
+**What an upgrade gains and loses**
+
 - The starting release's fixes, plus those gained and minus those lost, are exactly the
   destination's. Nothing is gained that was there already, or lost that wasn't.
-- `missing` picks exactly the releases that you name, or all of them, or every line's newest dated
-  release and its unreleased one. Unless there's an error, its verdict is 1 if one of those lacks a fix
-  that a lower release has, and otherwise 0.
-- `check` picks exactly the releases that you name, or the newest of every line that isn't retired,
-  and refuses if that's none. Unless there's an error, its verdict is 0 if they all pass, and
-  otherwise 1.
-- A release passes exactly if every fix that an upgrade to it takes away has a waiver, in it or in
-  what it was built on, that hasn't lapsed. The fixes found waived are exactly those that have one, and
-  the rest are found needed. A fix that you lose is never excused by a waiver that's lower than the
-  release you upgrade from.
-- The waiver found for a fix is the nearest, and the release found to make it lapse is the lowest.
-- The fixes found missing from a release are exactly those that it lacks and a lower release has,
-  each with exactly the lower releases that have it. Grouping those into runs, as in "1.9 through
-  1.11", neither drops a release nor adds one.
-- The release found for "reverted in" made the latest revert of that fix in the destination's own
-  past. If none is found, which is shown as "never carried into", nothing in that past had the fix.
+- A fix is missing from a release exactly if that release lacks it and a lower one has it.
+- "Lost by upgrading from" covers exactly the lower releases that have the fix, even when it's
+  shortened, as in "1.9 through 1.11".
+- "Reverted in" is the latest revert of the fix in the destination's past. "Never carried into" means
+  that nothing in that past had the fix.
 
-Of reading the file, it's only proved that the labels all differ and have no zero byte, and that nothing
-unreleased is accepted on a retired line.
+**What `missing` and `check` decide**
+
+- `missing` looks at exactly the releases that you name, or at all of them with `--all`, or else at
+  each line's newest dated release and its unreleased one. Unless there's an error, its verdict is 1 if
+  any of those is missing a fix, and otherwise 0.
+- `check` looks at exactly the releases that you name, or else at the newest of each line that isn't
+  retired. It refuses to check nothing. Unless there's an error, its verdict is 0 if they all pass, and
+  otherwise 1.
+- A missing fix is waived exactly if the release's past has a waiver for it that hasn't lapsed.
+  Otherwise it's needed. A release passes exactly if it needs no fix.
+- A waiver excuses a lost fix only if it's in a higher release than the one that you upgrade from.
+- The waiver that's reported is the nearest one. If it has lapsed, the release that's blamed is the
+  lowest that makes it lapse.
 
 ## What's checked on every run
 
@@ -210,10 +228,15 @@ the labels' order, assuming that C's answer is right and that `strverscmp` is a 
 
 ## What's only tested
 
-The C code, the rest of reading the file (including refusing two ids on a row, a second mention, a
-waiver with no reason or an `include` without exactly one label), which mistake a refusal names, turning
-the results above into printed text in the right order, and turning a verdict or an error into the exit
-code. Four tests compare every command's whole output with an independent model. Their lines
-interleave, are listed in any order, may be retired, and have descriptions, reasons, waivers and
-includes. In one of them the dates may contradict the labels, in another, labels with suffixes may share
-a day, and in a third, releases may be unreleased.
+- Reading the file, apart from the rules above on shared labels and retired lines. That covers refusing
+  two ids on a row, a second mention, a waiver with no reason or an `include` without exactly one label.
+- That a valid changelog gets an answer, and which mistake a refusal names.
+- Printing: the wording, the order of every list, the descriptions and reasons, and that each command
+  prints the answer for the releases that you asked about, the right way round.
+- Turning a verdict or an error into the exit code.
+- The C code.
+
+Four tests compare every command's whole output with an independent model. Their lines interleave, are
+listed in any order, may be retired, and have descriptions, reasons, waivers and includes. In one of
+them the dates may contradict the labels, in another, labels with suffixes may share a day, and in a
+third, releases may be unreleased.
