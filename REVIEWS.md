@@ -52,3 +52,48 @@ README.md or NOTES.md allows each of these, but each could hurt a user. I ran th
    have many fixes: `check` took 9 s with 4,500 rows and 50,000 fixes. 10,000 unrelated lines, each
    including the one before, took 3.5 GB. With no includes, `check` took 17 s and 385 MB on ten lines of
    2,000 releases that carry none of each other's fixes.
+
+## 2027-01-08, at bd3f8c1
+
+### What I tried
+- 500 random changelogs against the program as it was before `include` (6ecbcb8). Without includes,
+  all four commands gave the same answers. With them, `missing --all` and `check` answered as the old
+  program did with the ids copied out, though the lines and releases were shuffled. The 24 given cases pass.
+- `strverscmp` on every pair of 19,530 short labels. It's a consistent order there, as the proofs assume.
+- Odd arguments and file names, keywords as names, merge markers, and two projects in one file.
+- The C helper missing or killed, a pause during the sort, one core, and 16 runs at once. Each gave the
+  right answer or an error. A killed helper exits with 101 rather than 2, as does `ulimit -f 1`.
+- 1,000 lines, and one release that reverts and waives 20,000 fixes (11 s). The slowest run was
+  `missing --all` on 900 releases with 27,000 fixes: 49 s, for 1.1 GB of output.
+- Slips that a maintainer could make while editing, and other ways of writing labels and ids.
+
+I found no new bug. The code hasn't changed since the last review, so that one's bug is still open.
+
+### For the owner to decide
+README.md or NOTES.md allows each of these, but all except the last can hide a lost fix. I ran them
+all. "The example" is example.changelog.
+
+1. **Should a release under the wrong line be accepted?** Add `release 2.3 2026-10-01` and `fix #50`
+   at the example's end, rather than under `line 2.x`. It joins 3.x and 3.0 is now built on it, so
+   `notes 2.3 3.0` says `Loses no fixes.`, and `check` never asks for #50. If the last line's only
+   release is unreleased, no date can give the slip away.
+2. **Should the rows under a commented-out release go to the one before?** Add a `release 3.1 unreleased`
+   with `fix #15` and `fix #31` to the example, and then put `#` before the `release` row alone. 3.0,
+   which has shipped without them, gets both: `check` passes, and `notes 2.2 3.0` says `Loses no fixes.`
+3. **Should the style rule look past the first digit?** The last review's false all-clear isn't limited
+   to pre-releases. Put `2026.1` with a fix, and a later `2026.02` without it, on two lines from `2025.12`.
+   `check` and `missing --all` exit with 0, and `notes` says `Downgrading`. `check` also passes for `2.0`
+   then `2.01`, `2.0-rc1` then `2.0-final`, and `bzip2-v1.10` then `bzip2-2.0`. That last pair is refused
+   if the name is `bzip`, so a digit in a project's name turns the style rule off.
+4. **Should these common ways of writing ids lose a fix?** `fix # 15` and `fix # 16` in two releases are
+   one fix, named `#`, so carrying either passes `check`. So are `fix bug 15` and `fix bug 16`. Two commit
+   hashes or GHSA ids on a row don't look alike, so `revert 3fa9c1d 7be204a` reverts only the first.
+5. **Should a date in the future count as a plan?** Give the 3.1 of question 2 the date `2099-01-01`.
+   Plain `missing` exits with 0, though today's users of 3.0 lack two fixes. With `unreleased` it
+   reports them, as NOTES.md's rule 10 asks.
+6. **Should a waiver outlive a later repair on a lower line?** 1.1 reverts a broken #15, and 2.0, built
+   on it, waives #15 in March. In June 1.2 applies it again. An unreleased 2.1 still passes, since 1.2
+   isn't between 2.0 and 2.1, so nothing asks for the repair to be carried forward.
+7. **Should a backport reword notes that are already out?** 2.0 has `fix #1 Crash on load`. Once a later
+   1.1 has `fix #1 backported from 2.0`, `notes 1.0 2.0` shows `#1  backported from 2.0`. Draft words in
+   an unreleased 1.1 do the same.
