@@ -486,6 +486,38 @@ test "an included fix makes a waiver lapse" with scenarios {
   })
 }
 
+test "an include doesn't undo an earlier revert" with scenarios {
+  with_tool(() => {
+    write_file(
+      "log",
+      """
+        line 1.x
+        release 1.9 2026-01-01
+        fix #15 Slow listing
+        release 1.11 2026-04-01
+        fix #31 Wrong times
+        line 2.x from 1.9
+        release 2.0 2026-02-01
+        release 2.1 2026-03-01
+        revert #15 It skipped hidden files
+        release 2.2 2026-05-01
+        include 1.11
+        """,
+    )
+    expect run_command("log check") == printed(
+      """
+        1.11 passes.
+
+        2.2 needs 1 fix:
+          #15  Slow listing
+            reverted in 2.1: It skipped hidden files
+            lost by upgrading from 1.9 through 1.11 (line 1.x), 2.0
+        """,
+      exit_code: 1,
+    )
+  })
+}
+
 test "an include of a later release is refused" with scenarios {
   with_tool(() => {
     write_file(
