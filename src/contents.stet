@@ -50,10 +50,11 @@ pub proof fn a_higher_version_is_no_proof(history: History, at: Int, fix: Str) {
   }
 }
 
+// Only a `fix` row brings it back, whatever is included.
 pub proof fn a_reverted_fix_stays_absent(history: History, reverter: Int, at: Int, fix: Str) {
   require does(history, reverter, :revert, fix), descends(history.releases, at, reverter)
   require every other in reverter + 1..=at {
-    if descends(history.releases, at, other) { not applies(history, other, fix) }
+    if descends(history.releases, at, other) { not does(history, other, :fix, fix) }
   }
 
   claim not contains(history, at, fix)

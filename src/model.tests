@@ -147,7 +147,8 @@ fn write_changelog(shipped: [Shipped]) -> Text {
 
 // Returns the changelog's rows for the edits, and for including the `named` releases.
 fn Source.change(edit self, label: Str, step: Step, named: [Shipped]) -> Text {
-  carried = named.flat_map(release => release.source.fixes).filter(fix => not @fixes.has(fix))
+  offered = named.flat_map(release => release.source.fixes)
+  carried = offered.filter(fix => not @fixes.has(fix) and not @reverted_in.has(fix))
   var rows = "", applied = List<Text>()
   for number, choice in step.edits {
     fix = "F{number}"
