@@ -1,9 +1,6 @@
 # Notes
 
 ## Open questions
-- Should `include` bring back a fix that was reverted in the release's past? Today it does: the row
-  stands for the `fix` rows that it saves, so it applies the fix again (rules 1 and 3). If 2.1 reverts
-  #15 and 2.2 includes 1.11, which has it, then 2.2 has #15, even if 2.1 waived it.
 - Should there be a way to say "all of 1.11's fixes but this one"? Today `revert` does that only for a
   fix that the release also inherits. For any other, the rest still have to be copied one by one.
 
@@ -12,8 +9,8 @@
    release that it was built from, applied it, by a `fix` row or by including a release that has it.
 2. The fixes that I start with, plus those gained and minus those lost, are exactly the fixes that
    I end up with.
-3. A reverted fix stays absent until it's applied again. The release that reverts it lacks it,
-   whatever that release includes, and in whichever order the rows are.
+3. A fix that I reverted stays out of that release, and of everything built on it, until my own `fix`
+   row puts it back, whatever is included.
 4. When I ask what a release is missing, I hear of every upgrade to it that takes a fix away, and
    of no other.
 5. No answer comes from a changelog whose dates contradict the order of its labels.

@@ -127,17 +127,17 @@ and then the inherited ones. Included fixes go by the order of their rows, and w
 lists them for the named release.
 
     $ tmp/lost-fixes example.changelog fixes 3.1
-    3.1 has 7 fixes:
+    3.1 has 6 fixes:
       #41  Empty folders are skipped
       #31  Wrong times on unpacked files
-      #15  Slow listing of large archives
       #40  Links are followed when packing
       CVE-2026-1701  Unpacking can write outside the folder
       #20  Long names are cut short
       #12  Crash on an empty archive
 
-Including a fix reapplies it, so #15 is back here, although 2.1 reverted it. A release's own `revert`
-row does keep a fix out, wherever the row is, but it still needs an inherited fix to undo.
+An `include` never undoes a revert, so #15 isn't back here: 2.1 reverted it, and 3.1 is built on 2.1. It
+takes a `fix` row to put it back. A release's own `revert` row keeps a fix out too, wherever the row is,
+but it still needs an inherited fix to undo.
 
 A release may have several `include` rows, anywhere among its others, even if they bring nothing new.
 It may also have a `fix` row for an included fix, say to describe it. It isn't built on the named
@@ -189,10 +189,11 @@ includes.
 
 **Which fixes a release has**
 
-- A release has the fixes of its `fix` rows, and those that it inherits or includes and doesn't revert.
-  It has no others, so a higher version number alone never gives it one. Waivers make no difference.
-- A reverted fix stays out of every release that's built on the revert, until a `fix` or `include` row
-  reapplies it.
+- A release has the fixes of its `fix` rows, and those that it inherits or includes, unless the nearest
+  `fix` or `revert` row for one in its past is a revert. It has no others, so a higher version number
+  alone never gives it one. Waivers make no difference.
+- A reverted fix stays out of that release and every one that's built on it, until a `fix` row in one
+  of them puts it back, whatever they include.
 - Adding an `include` row takes no fix away from any release. It brings only fixes that the named
   release has.
 

@@ -13,11 +13,15 @@ spec fn includes(history: History, at: Int, named: Int) -> Bool {
   holdings.includes(history.releases, at, named)
 }
 
+spec fn stands_reverted(history: History, at: Int, fix: Str) -> Bool {
+  holdings.stands_reverted(history.releases, history.bases, at, fix)
+}
+
 // An `include` row stands for a `fix` row for each of the named release's fixes that isn't
-// inherited or reverted.
+// inherited, and doesn't stand reverted.
 spec fn applies(history: History, at: Int, fix: Str) -> Bool {
   if does(history, at, :fix, fix) { return true }
-  if not 0 <= at < history.releases.size or does(history, at, :revert, fix) { return false }
+  if not 0 <= at < history.releases.size or stands_reverted(history, at, fix) { return false }
   if history.bases[at] is some(base) and contains(history, base, fix) { return false }
   any named in 0..at {
     includes(history, at, named) and contains(history, named, fix)
@@ -58,6 +62,7 @@ pub proof fn a_reverted_fix_stays_absent(history: History, reverter: Int, at: In
   }
 
   claim not contains(history, at, fix)
+  claim stands_reverted(history, at, fix)
   decreases max(at, 0)
 
   if at != reverter and history.bases[at] is some(base) {
@@ -65,10 +70,10 @@ pub proof fn a_reverted_fix_stays_absent(history: History, reverter: Int, at: In
   }
 }
 
-// Only its own revert keeps an included fix out of a release.
+// Only a revert in its own past keeps an included fix out of a release.
 pub proof fn an_include_brings_every_fix(history: History, at: Int, named: Int, fix: Str) {
   require includes(history, at, named), contains(history, named, fix)
-  claim contains(history, at, fix) == not does(history, at, :revert, fix)
+  claim contains(history, at, fix) == not stands_reverted(history, at, fix)
 }
 
 // Whether the releases up to `last` make the same changes on the same bases.
@@ -165,7 +170,7 @@ pub fn fixes_in(history: History, at: Int) -> Set<Text> {
   require history.has_release(at)
   claim every fix: Text { result.has(fix) == contains(history, at, fix) }
 
-  holdings.list(history.releases, history.bases, history.brought, at)
+  holdings.list(history.releases, history.bases, history.brought, at).present
 }
 
 // Returns the nearest release that applies or reverts a fix, going back from `at` itself.

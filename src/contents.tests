@@ -47,16 +47,21 @@ test "a release that inherits nothing has nothing to revert" {
   expect check_reverts(History.new(changelog.parse(text))) fails Mistake { line_number: 28, .. }
 }
 
-// Lists the fixes of a release 3.1, which follows the example's 3.0 and has these rows.
-fn fixes_with(rows: [Str]) -> Text {
-  text = "{example.text()}release 3.1 2026-11-01\n" + rows.join("\n")
+// Lists the fixes of a release 3.1, which is built on one of the example's and has these rows.
+fn fixes_with(rows: [Str], base: Str = "3.0") -> Text {
+  text = "{example.text()}line next from {base}\nrelease 3.1 2026-11-01\n" + rows.join("\n")
   history = History.new(changelog.parse(text))
   check_reverts(history) catch mistake { return mistake.message }
   fixes_in(history, history.find("3.1") else panic("it was just added")).keys().join(" ")
 }
 
-test "an include applies a reverted fix again, and leaves an inherited one in its place" {
-  expect fixes_with(["include 1.11"]) == "#31 #15 #40 CVE-2026-1701 #20 #12"
+test "an include leaves a reverted fix out, and an inherited one in its place" {
+  expect fixes_with(["include 1.11"]) == "#31 #40 CVE-2026-1701 #20 #12"
+}
+
+test "only a release's own fix row puts a reverted fix back" {
+  expect fixes_with(["include 2.2"]) == "#31 #40 CVE-2026-1701 #20 #12"
+  expect fixes_with(["include 2.2", "fix #15"]) == "#15 #31 #40 CVE-2026-1701 #20 #12"
 }
 
 test "an include may bring nothing new" {
@@ -64,8 +69,8 @@ test "an include may bring nothing new" {
 }
 
 test "the named release's reverts don't come over" {
-  rows = each(["include 1.9", "include 2.1"], ["include 2.1", "include 1.9"])
-  expect fixes_with(rows) == "#15 #40 CVE-2026-1701 #20 #12"
+  expect fixes_with(["include 1.9", "include 2.1"], base: "1.8") == "#15 CVE-2026-1701 #20 #12"
+  expect fixes_with(["include 2.1", "include 1.9"], base: "1.8") == "CVE-2026-1701 #20 #15 #12"
 }
 
 test "a release's own revert outranks its include, in either order" {

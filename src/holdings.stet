@@ -11,13 +11,23 @@ pub spec fn includes(releases: [Release], at: Int, named: Int) -> Bool {
   0 <= named < at < releases.size and names(releases[at].includes, releases[named])
 }
 
+// Whether the nearest `fix` or `revert` row for a fix, going back from `at` itself, is a revert.
+pub spec fn stands_reverted(releases: [Release], bases: [Int?], at: Int, fix: Str) -> Bool {
+  decreases max(at, 0)
+
+  if not 0 <= at < min(releases.size, bases.size) { return false }
+  if releases[at].changes.get(fix) is some(change) { return change.action is :revert }
+  bases[at] is some(base) and 0 <= base < at and stands_reverted(releases, bases, base, fix)
+}
+
 // The definition that every answer is held to. A release has the fixes that it applies, and those
-// of its base and of the releases that it includes, unless it reverts them.
+// of its base and of the releases that it includes, unless they stand reverted.
 pub spec fn holds(releases: [Release], bases: [Int?], at: Int, fix: Str) -> Bool {
   decreases max(at, 0)
 
   if not 0 <= at < min(releases.size, bases.size) { return false }
-  if releases[at].changes.get(fix) is some(change) { return change.action is :fix }
+  if stands_reverted(releases, bases, at, fix) { return false }
+  if releases[at].changes.has(fix) { return true }
   if bases[at] is some(base) and 0 <= base < at and holds(releases, bases, base, fix) {
     return true
   }
@@ -49,10 +59,15 @@ pub spec fn are_brought(releases: [Release], bases: [Int?], brought: [Set<Text>]
   }
 }
 
-// Returns a release's own fixes, then those that are brought to it, and then its base's likewise.
-pub fn list(releases: [Release], bases: [Int?], brought: [Set<Text>], at: Int) -> Set<Text> {
+pub data Holding { present: Set<Text> = Set(), reverted: Set<Text> = Set() }
+
+// Lists a release's own fixes, then those that are brought to it, and then its base's likewise.
+pub fn list(releases: [Release], bases: [Int?], brought: [Set<Text>], at: Int) -> Holding {
   proved require 0 <= at < brought.size and are_brought(releases, bases, brought)
-  claim every fix: Text { result.has(fix) == holds(releases, bases, at, fix) }
+  claim every fix: Text { result.present.has(fix) == holds(releases, bases, at, fix) }
+  claim every fix: Text {
+    result.reverted.has(fix) == stands_reverted(releases, bases, at, fix)
+  }
 
   // Going back from the release, the first mention of a fix settles it.
   var present = Set<Text>(), reverted = Set<Text>()
@@ -63,6 +78,14 @@ pub fn list(releases: [Release], bases: [Int?], brought: [Set<Text>], at: Int) -
       holds(releases, bases, at, fix)
         == (present.has(fix)
           or not reverted.has(fix) and next is some(rest) and holds(releases, bases, rest, fix))
+    }
+
+    invariant every fix: Text {
+      stands_reverted(releases, bases, at, fix)
+        == (reverted.has(fix)
+          or not present.has(fix)
+            and next is some(rest)
+            and stands_reverted(releases, bases, rest, fix))
     }
 
     prove every fix: Text {
@@ -87,13 +110,19 @@ pub fn list(releases: [Release], bases: [Int?], brought: [Set<Text>], at: Int) -
             or not reverted.has(other) and holds(releases, bases, current, other))
       }
 
+      invariant every other: Text {
+        stands_reverted(releases, bases, at, other)
+          == (reverted.has(other)
+            or not present.has(other) and stands_reverted(releases, bases, current, other))
+      }
+
       invariant every other, _ in changes {
         _rest.has(other) or present.has(other) or reverted.has(other)
       }
 
       match change.action {
         :fix => if not reverted.has(fix) { present.add(fix) }
-        :revert => reverted.add(fix)
+        :revert => if not present.has(fix) { reverted.add(fix) }
       }
     }
 
@@ -107,5 +136,5 @@ pub fn list(releases: [Release], bases: [Int?], brought: [Set<Text>], at: Int) -
     next = bases[current]
   }
 
-  present
+  Holding { present, reverted }
 }

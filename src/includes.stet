@@ -1,6 +1,6 @@
 // Checks the `include` rows, and works out what they bring. Releases are in version order here.
 import ./changelog { Include, Mistake, Release }
-import ./holdings { are_brought }
+import ./holdings { Holding, are_brought }
 
 // Whether a label is that of a lower release, which isn't dated after the release `at`.
 spec fn can_include(releases: [Release], at: Int, label: Str) -> Bool {
@@ -55,7 +55,8 @@ fn brought_to(releases: [Release], bases: [Int?], brought: [Set<Text>], at: Int)
       }
     }
 
-    included.add_all(holdings.list(releases, bases, brought, find_named(releases, at, include)))
+    source = find_named(releases, at, include)
+    included.add_all(holdings.list(releases, bases, brought, source).present)
   }
 
   // Most releases include nothing, and listing what they inherit would be slow.
@@ -64,10 +65,14 @@ fn brought_to(releases: [Release], bases: [Int?], brought: [Set<Text>], at: Int)
   inherited = if bases[at] is some(base) {
     holdings.list(releases, bases, brought, base)
   } else {
-    Set<Text>()
+    Holding {}
   }
 
-  included.filter(fix => not inherited.has(fix) and not release.changes.has(fix))
+  included.filter(fix => {
+    not inherited.present.has(fix)
+      and not inherited.reverted.has(fix)
+      and not release.changes.has(fix)
+  })
 }
 
 fn find_named(releases: [Release], at: Int, include: Include) -> Int {
