@@ -1,8 +1,7 @@
 # Notes
 
 ## Open questions
-- Should there be a way to say "all of 1.11's fixes but this one"? Today `revert` does that only for a
-  fix that the release also inherits. For any other, the rest still have to be copied one by one.
+None.
 
 ## Rules that must always hold
 1. A higher version number alone never counts as having a fix. A release has one only if it, or a
@@ -40,8 +39,7 @@
   doesn't.
 - No label or line name may be declared twice.
 - A release may both revert and waive a fix. Any other second mention is refused, at the later row.
-- Reverting a fix that the release doesn't inherit is refused, even if it's included. Applying one that
-  it does inherit is allowed.
+- Applying a fix that the release already inherits is allowed.
 - A release may include the same release twice.
 - Waiving a fix that's still waived is allowed, and the nearer reason is shown.
 - A fix is shown with the description from the lowest release that gives one. A reason isn't one.

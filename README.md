@@ -136,8 +136,11 @@ lists them for the named release.
       #12  Crash on an empty archive
 
 An `include` never undoes a revert, so #15 isn't back here: 2.1 reverted it, and 3.1 is built on 2.1. It
-takes a `fix` row to put it back. A release's own `revert` row keeps a fix out too, wherever the row is,
-but it still needs an inherited fix to undo.
+takes a `fix` row to put it back.
+
+For "all of 1.11 but this one", add a `revert` row, above or below the `include`. A revert is allowed
+exactly if the release would have the fix without that row, whether inherited or included. So one that's
+still reverted in the release's past can't be reverted again.
 
 A release may have several `include` rows, anywhere among its others, even if they bring nothing new.
 It may also have a `fix` row for an included fix, say to describe it. It isn't built on the named
@@ -181,7 +184,7 @@ includes.
   - Each branch point is a release that's lower than its line's first.
   - If a label adds a suffix to another, its release is dated after that one, or was built on it.
   - Each `include` row names a lower release that isn't dated later.
-- A revert is valid exactly if it has an inherited fix to undo.
+- A revert is valid exactly if its release would have the fix without that row.
 - A waiver is valid exactly if its release lacks the fix and a lower release has it.
 - No two releases share a label.
 - Only a line's newest release can be unreleased, and not on a retired line. Nothing dated is built on

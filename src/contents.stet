@@ -85,6 +85,24 @@ spec fn change_alike(one: History, other: History, last: Int, fix: Str) -> Bool 
   }
 }
 
+spec fn include_alike(one: History, other: History, last: Int) -> Bool {
+  every release in 0..=last {
+    every named in 0..release {
+      includes(one, release, named) == includes(other, release, named)
+    }
+  }
+}
+
+proof fn the_same_rows_revert_alike(one: History, other: History, at: Int, fix: Str) {
+  require change_alike(one, other, at, fix)
+  claim stands_reverted(one, at, fix) == stands_reverted(other, at, fix)
+  decreases max(at, 0)
+
+  if one.has_release(at) and one.bases[at] is some(base) {
+    the_same_rows_revert_alike(one, other, base, fix)
+  }
+}
+
 // Adding `include` rows, anywhere, leaves every release with all the fixes that it had.
 pub proof fn an_include_takes_no_fix_away(before: History, after: History, at: Int, fix: Str) {
   require change_alike(before, after, at, fix)
@@ -97,6 +115,7 @@ pub proof fn an_include_takes_no_fix_away(before: History, after: History, at: I
   claim if contains(before, at, fix) { contains(after, at, fix) }
   decreases max(at, 0)
 
+  the_same_rows_revert_alike(before, after, at, fix)
   prove every lower in 0..at {
     if contains(before, lower, fix) { contains(after, lower, fix) }
   } by {
@@ -118,6 +137,7 @@ pub proof fn an_include_invents_no_fix(before: History, after: History, at: Int,
   claim if contains(after, at, fix) { contains(before, at, fix) }
   decreases max(at, 0)
 
+  the_same_rows_revert_alike(before, after, at, fix)
   prove every lower in 0..at {
     if contains(after, lower, fix) { contains(before, lower, fix) }
   } by {
@@ -129,12 +149,7 @@ pub proof fn an_include_invents_no_fix(before: History, after: History, at: Int,
 // whatever each of them waives.
 pub proof fn waivers_change_no_fixes(one: History, other: History, at: Int, fix: Str) {
   require change_alike(one, other, at, fix)
-  require every release in 0..=at {
-    every named in 0..release {
-      includes(one, release, named) == includes(other, release, named)
-    }
-  }
-
+  require include_alike(one, other, at)
   claim contains(one, at, fix) == contains(other, at, fix)
 
   an_include_takes_no_fix_away(one, other, at, fix)
@@ -216,10 +231,43 @@ pub fn last_mention(history: History, at: Int, fix: Str) -> Int? {
   current
 }
 
+// Whether a release inherits a fix, or includes it and has no earlier revert that keeps it out.
+spec fn receives(history: History, at: Int, fix: Str) -> Bool {
+  require history.has_release(at)
+
+  if history.bases[at] is some(base) {
+    if contains(history, base, fix) { return true }
+    if stands_reverted(history, base, fix) { return false }
+  }
+
+  any named in 0..at {
+    includes(history, at, named) and contains(history, named, fix)
+  }
+}
+
 // A revert is idle if it has nothing to undo.
 spec fn is_idle_revert(history: History, at: Int, fix: Str) -> Bool {
-  does(history, at, :revert, fix)
-    and not (history.bases[at] is some(base) and contains(history, base, fix))
+  does(history, at, :revert, fix) and not receives(history, at, fix)
+}
+
+// `without` is the same history, but for the revert's row.
+pub proof fn a_revert_is_allowed_if_it_matters(
+  history: History,
+  without: History,
+  at: Int,
+  fix: Str,
+) {
+  require does(history, at, :revert, fix), change_alike(history, without, at - 1, fix)
+  require not without.releases[at].changes.has(fix), include_alike(history, without, at)
+  claim is_idle_revert(history, at, fix) == not contains(without, at, fix)
+
+  prove every lower in 0..at {
+    contains(history, lower, fix) == contains(without, lower, fix)
+  } by {
+    waivers_change_no_fixes(history, without, lower, fix)
+  }
+
+  if history.bases[at] is some(base) { the_same_rows_revert_alike(history, without, base, fix) }
 }
 
 pub spec fn has_idle_revert(history: History) -> Bool {
@@ -235,27 +283,29 @@ pub fn check_reverts(history: History) {
 
   for at, release in history.releases {
     for fix, change in release.changes {
-      if change.action is :revert and not inherits(history, at, fix) {
+      if change.action is :revert and not is_received(history, at, fix) {
+        nor_included = if release.includes.is_empty() { "" } else { ", and no include brings it" }
         fail Mistake {
           line_number: change.line_number,
-          message: "{release.label} reverts {fix}, but wasn't built on a release that has it",
+          message: "{release.label} reverts {fix}, but wasn't built on a release that has it"
+            + nor_included,
         }
       }
     }
   }
 }
 
-fn inherits(history: History, at: Int, fix: Str) -> Bool {
+fn is_received(history: History, at: Int, fix: Str) -> Bool {
   require history.has_release(at)
-  claim result == (history.bases[at] is some(base) and contains(history, base, fix))
+  claim result == receives(history, at, fix)
 
-  history.bases[at] is some(base) and has_fix(history, base, fix)
+  history.brought[at].has(fix) or history.bases[at] is some(base) and has_fix(history, base, fix)
 }
 
 pub fn has_fix(history: History, at: Int, fix: Str) -> Bool {
   require history.has_release(at)
   claim result == contains(history, at, fix)
 
-  last_mention(history, at, fix) is some(found)
-    and (history.brought[found].has(fix) or history.releases[found].changes[fix].action is :fix)
+  found = last_mention(history, at, fix) else return false
+  history.releases[found].changes.get(fix)?.action != Action.revert
 }

@@ -78,7 +78,14 @@ test "a release's own revert outranks its include, in either order" {
   expect fixes_with(rows) == "#40 CVE-2026-1701 #20"
 }
 
-test "a fix that's included but not inherited can't be reverted" {
-  expect fixes_with(["include 1.11", "revert #31"])
-    == "3.1 reverts #31, but wasn't built on a release that has it"
+test "a release may take all of another's fixes but one" {
+  rows = each(["include 1.11", "revert #31"], ["revert #31", "include 1.11"])
+  expect fixes_with(rows, base: "1.8") == "CVE-2026-1701 #15 #12"
+}
+
+test "a fix that an include doesn't bring can't be reverted" {
+  // 1.10 lacks #31, and 2.1's revert already keeps #15 out.
+  fix = each("#31", "#15")
+  expect fixes_with(["include 1.10", "revert {fix}"])
+    == "3.1 reverts {fix}, but wasn't built on a release that has it, and no include brings it"
 }

@@ -9,7 +9,7 @@ import ./versions { Ranking, Versions }
 pub type History {
   pub readonly releases: List<Release>,
   pub readonly bases: List<Int?>,
-  pub readonly brought: List<Set<Text>>,  // the included fixes that each would otherwise lack
+  pub readonly brought: List<Set<Text>>,  // what includes add to each, before its own rows
   pub readonly is_any_brought: Bool,      // lets a hot loop skip `brought`
 }
   claim @bases.size == @releases.size

@@ -37,13 +37,19 @@ pub spec fn holds(releases: [Release], bases: [Int?], at: Int, fix: Str) -> Bool
   }
 }
 
-// Whether a release has a fix that it would lack without its `include` rows.
+// Whether `include` rows bring a fix that a release neither inherits, nor inherits a revert of.
+// Its own rows aren't looked at, so it may still revert the fix.
 pub spec fn is_brought(releases: [Release], bases: [Int?], at: Int, fix: Str) -> Bool {
   require 0 <= at < releases.size, at < bases.size
 
-  holds(releases, bases, at, fix)
-    and not releases[at].changes.has(fix)
-    and not (bases[at] is some(base) and holds(releases, bases, base, fix))
+  if bases[at] is some(base)
+      and (holds(releases, bases, base, fix) or stands_reverted(releases, bases, base, fix)) {
+    return false
+  }
+
+  any named in 0..at {
+    includes(releases, at, named) and holds(releases, bases, named, fix)
+  }
 }
 
 pub spec fn are_bases(releases: [Release], bases: [Int?]) -> Bool {

@@ -17,8 +17,7 @@ pub spec fn are_sound(releases: [Release]) -> Bool {
   }
 }
 
-// Returns, for each release, the included fixes that it would otherwise lack, in the order that
-// `fixes` lists them.
+// Returns the fixes that are brought to each release, in the order that `fixes` lists them.
 pub fn find_brought(releases: [Release], bases: [Int?]) -> List<Set<Text>> {
   proved require releases.all_distinct(release => release.label)
   proved require holdings.are_bases(releases, bases)
@@ -68,11 +67,7 @@ fn brought_to(releases: [Release], bases: [Int?], brought: [Set<Text>], at: Int)
     Holding {}
   }
 
-  included.filter(fix => {
-    not inherited.present.has(fix)
-      and not inherited.reverted.has(fix)
-      and not release.changes.has(fix)
-  })
+  included.filter(fix => not inherited.present.has(fix) and not inherited.reverted.has(fix))
 }
 
 fn find_named(releases: [Release], at: Int, include: Include) -> Int {

@@ -518,6 +518,53 @@ test "an include doesn't undo an earlier revert" with scenarios {
   })
 }
 
+test "the revert of an included fix lasts until a fix row in the same past" with scenarios {
+  with_tool(() => {
+    write_file(
+      "log",
+      """
+        line 1.x
+        release 1.0 2026-01-01
+        release 1.1 2026-02-01
+        fix #1 Crash on load
+        fix #2 Old installer hangs
+        line 2.x from 1.0
+        release 2.0 2026-03-01
+        revert #2 The installer is gone
+        include 1.1
+        release 2.1 2026-04-01
+        include 1.1
+        waive #2 Not needed
+        release 2.2 2026-05-01
+        include 1.1
+        fix #2
+        line 3.x from 2.1
+        release 3.0 2026-06-01
+        include 2.2
+        """,
+    )
+    expect run_command("log check 2.0 2.1 2.2 3.0") == printed(
+      """
+        2.0 needs 1 fix:
+          #2  Old installer hangs
+            reverted in 2.0: The installer is gone
+            lost by upgrading from 1.1
+
+        2.1 passes (1 waived).
+
+        2.2 passes.
+
+        3.0 needs 1 fix:
+          #2  Old installer hangs
+            reverted in 2.0: The installer is gone
+            waiver in 2.1 lapsed: 2.2 has the fix
+            lost by upgrading from 1.1, 2.2
+        """,
+      exit_code: 1,
+    )
+  })
+}
+
 test "an include of a later release is refused" with scenarios {
   with_tool(() => {
     write_file(

@@ -148,12 +148,13 @@ fn write_changelog(shipped: [Shipped]) -> Text {
 // Returns the changelog's rows for the edits, and for including the `named` releases.
 fn Source.change(edit self, label: Str, step: Step, named: [Shipped]) -> Text {
   offered = named.flat_map(release => release.source.fixes)
-  carried = offered.filter(fix => not @fixes.has(fix) and not @reverted_in.has(fix))
+  var carried = offered.filter(fix => not @fixes.has(fix) and not @reverted_in.has(fix))
   var rows = "", applied = List<Text>()
   for number, choice in step.edits {
     fix = "F{number}"
-    if choice is :leave or (choice is :undo and not @fixes.has(fix)) { continue }
+    if choice is :leave or (choice is :undo and not (@fixes + carried).has(fix)) { continue }
     @fixes.retain(other => other != fix)
+    carried.retain(other => other != fix)
     note = if step.has_notes { " What {label} says of {fix}" } else { "" }
     if choice is :apply {
       applied.push(fix)
