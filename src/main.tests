@@ -787,6 +787,69 @@ test "a pre-release on the day of its final release doesn't hide a lost fix" wit
   })
 }
 
+test "labels that sort the wrong way round don't hide a lost fix" with scenarios {
+  (earlier, later) = each(("2.0rc1", "2.0.0"), ("2026.1", "2026.02"), ("2.0-rc1", "2.0-final"))
+  command = each("check", "missing --all")
+  with_tool(() => {
+    write_file(
+      "log",
+      """
+        line main
+        release 1.9 2026-01-01
+        release {later} 2026-03-01
+        line pre from 1.9
+        release {earlier} 2026-02-01
+        fix #31 Wrong times
+        """,
+    )
+    expect run_command("log {command}") == refused(
+      "log:5: {earlier} sorts after {later} but came out earlier (2026-02-01, against 2026-03-01)"
+    )
+  })
+}
+
+test "an old line may be patched after a newer one's pre-release" with scenarios {
+  with_tool(() => {
+    write_file(
+      "log",
+      """
+        # 16 releases are left out
+        #TODO tidy up
+        line lts
+        release 24.04.0 2024-04-01
+        # release notes follow
+        fix #1 Crash on load
+        release 24.04.1 2024-12-01
+        fix #2 Wrong sizes
+        line pre from 24.04.0
+        release 24.10-rc1 2024-09-01
+        fix #31 Wrong times
+        #release 24.10-rc2 unreleased
+        #fix #2
+        line main from 24.04.0
+        release 24.10.0 2024-10-01
+        fix #2
+        """,
+    )
+    expect run_command("log check") == printed(
+      """
+        24.04.1 passes.
+
+        24.10-rc1 needs 1 fix:
+          #2  Wrong sizes
+            never carried into 24.10-rc1
+            lost by upgrading from 24.04.1
+
+        24.10.0 needs 1 fix:
+          #31  Wrong times
+            never carried into 24.10.0
+            lost by upgrading from 24.10-rc1
+        """,
+      exit_code: 1,
+    )
+  })
+}
+
 test "a mistake anywhere in the changelog stops every answer" with scenarios {
   command = each("fixes 1.8", "notes 1.8 1.9", "missing", "check")
   (rows, message) = each(
