@@ -2,6 +2,7 @@
 import ./changelog { Mistake, Release }
 import ./holdings
 import ./includes
+import ./labels
 import ./stamp { Stamp }
 import ./versions { Ranking, Versions }
 
@@ -20,6 +21,7 @@ pub type History {
   claim is_sound(@releases)
   claim has_one_style(@releases)
   claim not has_misplaced_prerelease(@releases)
+  claim is_order_confirmed(@releases)
   claim @brought.size == @releases.size
   claim @is_any_brought or every fixes in @brought { fixes.is_empty() }
   claim holdings.are_brought(@releases, @bases, @brought)
@@ -113,6 +115,17 @@ spec fn has_misplaced_prerelease(releases: [Release]) -> Bool {
     any final in 0..releases.size {
       adds_suffix(releases[at].label, releases[final].label)
         and not is_known_to_follow(releases, at, final)
+    }
+  }
+}
+
+// strverscmp puts 2.0rc1 after 2.0.0, and 2026.1 after 2026.02, so those upgrades would go
+// unchecked. Its order only counts where something else confirms it.
+spec fn is_order_confirmed(releases: [Release]) -> Bool {
+  every high in 0..releases.size {
+    every low in 0..high {
+      labels.numbers_settle(releases[low].label, releases[high].label)
+        or is_known_to_follow(releases, high, low)
     }
   }
 }

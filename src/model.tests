@@ -64,6 +64,15 @@ const suffixes: [Str] = ["", "-rc1", ".9", ".10"]
 
 fn suffixed_label(number: Int) -> Text { "{number / 4 + 9}{suffixes[number % 4]}" }
 
+// These are in strverscmp's order, which numbers alone often don't settle.
+const odd_endings: [Str] = [
+  "-final", "-rc", "-rc1", ".001", ".01", ".02", ".1", ".1.0", ".10", "rc1",
+]
+
+fn odd_label(number: Int) -> Text {
+  "{number / odd_endings.size + 9}{odd_endings[number % odd_endings.size]}"
+}
+
 // Returns the releases in version order, which isn't the order of their dates.
 fn act_out(steps: [Step], dates: [When], label_of: fn(Int) -> Text) -> List<Shipped> {
   var shipped = List<Shipped>()
@@ -349,11 +358,27 @@ fn Shipped.date_mistake(self) -> (Text, Text)? {
   @out_of_order(base, base_when, "; a line can have only one unreleased release")
 }
 
-// Returns the same, if nothing puts a release after the one whose label it adds a suffix to.
-fn Shipped.suffix_mistake(self, shipped: [Shipped]) -> (Text, Text)? {
-  bare = try shipped.first_where(other => suffixes[1..].any(end => other.label + end == @label))
-  if bare.when.is_surely_before(@when) or @past.has((bare.label, bare.when)) { return none }
-  @out_of_order(bare.label, bare.when, ", and isn't built on it")
+// Returns the same, if nothing confirms that a release follows a lower one.
+fn Shipped.order_mistake(self, shipped: [Shipped]) -> (Text, Text)? {
+  lower = try shipped.first_where(other => {
+    other.number < @number
+      and not numbers_settle(other.label, @label)
+      and not other.when.is_surely_before(@when)
+      and not @past.has((other.label, other.when))
+  })
+
+  @out_of_order(lower.label, lower.when, ", and isn't built on it")
+}
+
+fn numbers_settle(lower: Str, higher: Str) -> Bool {
+  low = lower.bytes.chunks_by(byte => byte.is_digit())
+  high = higher.bytes.chunks_by(byte => byte.is_digit())
+  for index in 0..min(low.size, high.size) {
+    if low[index] == high[index] { continue }
+    return low[index].to_u64() is some(one) and high[index].to_u64() is some(other) and one < other
+  }
+
+  false
 }
 
 fn Shipped.out_of_order(
@@ -388,7 +413,7 @@ fn Shipped.include_refusal(self, log: Str) -> CommandResult? {
 
 fn expected_refusal(shipped: [Shipped], log: Str) -> CommandResult? {
   mistakes = shipped.filter_map(release => release.date_mistake())
-    + shipped.filter_map(release => release.suffix_mistake(shipped))
+    + shipped.filter_map(release => release.order_mistake(shipped))
   (row, message) =
     mistakes.first() else return shipped.filter_map(release => release.include_refusal(log)).first()
   refusal_below(log.cut_text(row).0, message)
@@ -437,7 +462,7 @@ test "any dates give the right answers or the right refusal" (
 }
 
 // A line starts on the day of the step before, so that only releases of different lines tie.
-test "labels with suffixes give the right answers or the right refusal" (
+test "labels with suffixes or zeros give the right answers or the right refusal" (
   steps: Steps,
   hours: [Hour?; 12],
   from: u8,
@@ -450,7 +475,9 @@ test "labels with suffixes give the right answers or the right refusal" (
   }
 
   close_steps = steps.map(step => Step { ..step, skip: step.skip % 3 })
-  expect_answers_or_refusal(act_out(close_steps, dates, suffixed_label), from, to)
+  shipped =
+    each(act_out(close_steps, dates, suffixed_label), act_out(close_steps, dates, odd_label))
+  expect_answers_or_refusal(shipped, from, to)
 }
 
 // Each line may end in a plan, and `stray` picks one more release to leave unreleased.
