@@ -14,8 +14,8 @@ None.
    of no other.
 5. No answer comes from a changelog whose dates contradict the order of its labels.
 6. No answer comes from a changelog whose labels mix styles.
-7. No answer comes from a changelog in which neither the dates nor what was built on what put a label
-   after the one that it adds a suffix to.
+7. No answer comes from a changelog with two labels whose order isn't confirmed by their numbers, their
+   dates or what was built on what.
 8. A release passes `check` exactly if every fix that an upgrade to it takes away has a waiver, in it
    or in what it was built on, that hasn't lapsed. A waiver has lapsed if a release between the two in
    version order, on any line, has the fix.
@@ -34,9 +34,12 @@ None.
   characters, or invisible ones such as a zero-width space.
 - Any kind of space separates words, even a no-break space, and is shown as a plain one.
 - A release's date is compared only with those that it was built on, that its `include` rows name, or
-  whose labels it adds a suffix to, because an old line is rightly patched after a newer one has come out.
-- A suffix is any ending that doesn't start with a digit, so `1.1.1` adds one to `1.1`, and `1.10`
-  doesn't.
+  whose order with it the numbers don't settle, because an old line is rightly patched after a newer
+  one has come out.
+- Runs are compared as they're written, so `1.01.5` and `1.1.6` first differ at `01` and `1`, which
+  settle nothing. Nor is an order settled if one label runs out first, as with `1.1` and `1.1.1`.
+- If several orders are unconfirmed, the refusal is at the lowest release that it can be, and names the
+  lowest release that this one isn't known to follow.
 - No label or line name may be declared twice.
 - A release may both revert and waive a fix. Any other second mention is refused, at the later row.
 - Applying a fix that the release already inherits is allowed.

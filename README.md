@@ -103,11 +103,25 @@ times. Nor may a release be dated before any that it was built on.
 label's style is the exact text before its first digit (0 to 9), so `2.0`, `v2.0` and `V2.0` all
 differ. Labels with no digit, such as code names, share one further style. Line names have no style.
 
-`strverscmp` puts `2.0-rc1` after `2.0`, so a label that adds a suffix to another has to be dated
-after it, whichever lines they're on. On the same day both need times, and equal times won't do. The
-exception is a release that was built on the other, directly or not, so `2.0.1` on a line from `2.0`
-may share its day. `2.0-rc1` does come before `2.0.0`, so label a pre-release with fewer numbers than
-its final release.
+`strverscmp` also puts `2.0-rc1` after `2.0`, `2.0rc1` after `2.0.0` and `2026.1` after `2026.02`, so
+something else has to confirm the order of every two labels, whichever lines they're on. Any of these
+will do, and otherwise the changelog is refused at the higher release's row:
+
+- **Their numbers.** Split both labels into runs of digits (0 to 9) and runs of other characters. The
+  first runs that differ are both numbers, and the lower label's has the smaller value. So `1.11` may
+  come out after `2.0`.
+- **Their dates.** The higher release is dated after the lower. On the same day both need times, and
+  equal times won't do.
+- **What was built on what.** The higher release was built on the lower, directly or not. So `2.0.1` on
+  a line from `2.0` may share its day.
+
+Label a pre-release with fewer numbers than its final release, and then a hyphen: `2.0-rc1` comes before
+`2.0.0`. These all come after it, and are refused if they came out first: `2.0.0-rc1`, `2.0rc1`, `2.0b1`,
+`2.0.rc1`, `2.0~rc1` and `2.0_rc1`.
+
+This rule has two limits. Dates can happen to confirm a wrong order: if `2026.1` comes out after
+`2026.02`, it counts as the higher version, and the upgrade from it to `2026.02` goes unchecked. And a
+sound order can be refused, as when a `1.0-2` that repackages `1.0` comes out after `1.0.1`.
 
 An unreleased release is later than any date, and two of them have equal times. So a line has one at
 most, and nothing dated is built on one. A retired line can't have one. Unreleased releases, and those
@@ -168,8 +182,8 @@ These rules hold for any changelog, with two limits:
 
 - They start from the releases as they were read, and end at the answers that are worked out. Reading
   the file and printing those answers are [only tested](#whats-only-tested).
-- "Lower" means lower by `strverscmp`, and only a move to a higher label counts as an upgrade. It puts
-  `2.0rc1` after `2.0.0`, so if those are on different lines, that upgrade can go unchecked.
+- "Lower" means lower by `strverscmp`, and only a move to a higher label counts as an upgrade. If dates
+  happen to confirm a wrong order, a real upgrade can go unchecked.
 
 A release's "past" is the release itself and all that it was built on, but not those that it only
 includes.
@@ -182,7 +196,8 @@ includes.
   - Their labels have one style.
   - Each is dated after the one before it in its line, and not before any that it was built on.
   - Each branch point is a release that's lower than its line's first.
-  - If a label adds a suffix to another, its release is dated after that one, or was built on it.
+  - For every two releases, their labels' numbers settle their order, or else the higher is dated after
+    the lower or was built on it.
   - Each `include` row names a lower release that isn't dated later.
 - A revert is valid exactly if its release would have the fix without that row.
 - A waiver is valid exactly if its release lacks the fix and a lower release has it.
@@ -242,5 +257,5 @@ the labels' order, assuming that C's answer is right and that `strverscmp` is a 
 
 Four tests compare every command's whole output with an independent model. Their lines interleave, are
 listed in any order, may be retired, and have descriptions, reasons, waivers and includes. In one of
-them the dates may contradict the labels, in another, labels with suffixes may share a day, and in a
-third, releases may be unreleased.
+them the dates may contradict the labels, in another, labels with suffixes or leading zeros may share a
+day, and in a third, releases may be unreleased.

@@ -3,6 +3,7 @@ import ./changelog { Mistake, Release }
 import ./holdings
 import ./includes
 import ./labels
+import ./order
 import ./stamp { Stamp }
 import ./versions { Ranking, Versions }
 
@@ -20,14 +21,13 @@ pub type History {
   claim every at in 0..@bases.size { @bases[at] == declared_base(@releases, at) }
   claim is_sound(@releases)
   claim has_one_style(@releases)
-  claim not has_misplaced_prerelease(@releases)
   claim is_order_confirmed(@releases)
   claim @brought.size == @releases.size
   claim @is_any_brought or every fixes in @brought { fixes.is_empty() }
   claim holdings.are_brought(@releases, @bases, @brought)
 
 // A release's base is the one before it in its line. If there's none, it's the line's branch point.
-spec fn declared_base(releases: [Release], at: Int) -> Int? {
+pub spec fn declared_base(releases: [Release], at: Int) -> Int? {
   claim if result is some(base) { 0 <= base < at }
 
   line = (try releases.get(at)).line
@@ -96,37 +96,20 @@ spec fn has_one_style(releases: [Release]) -> Bool {
   }
 }
 
-// As 2.0-rc1 does to 2.0. Another digit makes another number, so 1.10 adds no suffix to 1.1.
-spec fn adds_suffix(label: Str, stem: Str) -> Bool {
-  stem.size < label.size and label.slice(0, stem.size) == stem and not label[stem.size].is_digit()
-}
+// Whether their numbers, their dates or what was built on what put the release `low` before `high`.
+pub spec fn is_confirmed(releases: [Release], low: Int, high: Int) -> Bool {
+  require 0 <= low < releases.size, 0 <= high < releases.size
 
-// Whether the dates, or what was built on what, put the release `at` after `other`.
-spec fn is_known_to_follow(releases: [Release], at: Int, other: Int) -> Bool {
-  require 0 <= at < releases.size, 0 <= other < releases.size
-
-  releases[other].stamp.is_before(releases[at].stamp) or descends(releases, at, other)
-}
-
-// strverscmp puts a pre-release after its final release, so that upgrade would go unchecked. Any
-// label with a suffix may be one, unless it's known to follow the bare label.
-spec fn has_misplaced_prerelease(releases: [Release]) -> Bool {
-  any at in 0..releases.size {
-    any final in 0..releases.size {
-      adds_suffix(releases[at].label, releases[final].label)
-        and not is_known_to_follow(releases, at, final)
-    }
-  }
+  labels.numbers_settle(releases[low].label, releases[high].label)
+    or releases[low].stamp.is_before(releases[high].stamp)
+    or descends(releases, high, low)
 }
 
 // strverscmp puts 2.0rc1 after 2.0.0, and 2026.1 after 2026.02, so those upgrades would go
 // unchecked. Its order only counts where something else confirms it.
-spec fn is_order_confirmed(releases: [Release]) -> Bool {
+pub spec fn is_order_confirmed(releases: [Release]) -> Bool {
   every high in 0..releases.size {
-    every low in 0..high {
-      labels.numbers_settle(releases[low].label, releases[high].label)
-        or is_known_to_follow(releases, high, low)
-    }
+    every low in 0..high { is_confirmed(releases, low, high) }
   }
 }
 
@@ -145,8 +128,8 @@ pub fn History.new(take releases: List<Release>) -> History {
     if succeeds and versions.answers_fit(ranking) { is_in_order(result.releases, ranking) }
   }
 
-  // Once sorted, they're accepted exactly if they're sound, in one style, no pre-release is
-  // misplaced, and each `include` row names a release that it may.
+  // Once sorted, they're accepted exactly if they're sound, in one style, their order is
+  // confirmed, and each `include` row names a release that it may.
   claim every ranking: Ranking {
     every sorted: List<Release> {
       if versions.answers_fit(ranking)
@@ -155,7 +138,7 @@ pub fn History.new(take releases: List<Release>) -> History {
         succeeds
           == (is_sound(sorted)
             and has_one_style(sorted)
-            and not has_misplaced_prerelease(sorted)
+            and is_order_confirmed(sorted)
             and includes.are_sound(sorted))
       }
     }
@@ -176,7 +159,10 @@ pub fn History.new(take releases: List<Release>) -> History {
   }
 
   bases = find_bases(releases)
-  check_suffixes(releases, bases)
+  if order.find_unconfirmed(releases, bases) is some((low, high)) {
+    fail out_of_order(releases[low], releases[high])
+  }
+
   brought = includes.find_brought(releases, bases)
   History { releases, bases, brought, is_any_brought: brought.any(fixes => not fixes.is_empty()) }
 }
@@ -306,73 +292,6 @@ proof fn a_later_stamp_predates_less(early: Stamp, late: Stamp, releases: [Relea
 
 fn check_succession(previous: Release, release: Release) {
   if not previous.stamp.is_before(release.stamp) { fail out_of_order(previous, release) }
-}
-
-// Across lines, a lower label may have a later date, as when an old line is patched. That doesn't
-// explain 2.0 coming out after 2.0-rc1.
-fn check_suffixes(releases: [Release], bases: [Int?]) {
-  proved require releases.all_distinct(release => release.label)
-  proved require bases.size == releases.size and are_linked(releases, bases)
-  claim fails == has_misplaced_prerelease(releases)
-
-  var positions = Map<Text, Int>(), label_sizes = Set<Int>()
-  for at, release in releases {
-    invariant every label, done in positions { 0 <= done < at and releases[done].label == label }
-    invariant every done in 0..at {
-      positions.get(releases[done].label) == done and label_sizes.has(releases[done].label.size)
-    }
-
-    positions[release.label] = at
-    label_sizes.add(release.label.size)
-  }
-
-  var traced = Set<(Int, Int)>()
-  for at, release in releases {
-    for size in label_sizes {
-      invariant every other in 0..releases.size {
-        if adds_suffix(release.label, releases[other].label)
-            and not is_known_to_follow(releases, at, other) {
-          _rest.has(releases[other].label.size)
-        }
-      }
-
-      stem = stem_of(release.label, size) else continue
-      final = positions.get(stem) else continue
-      if releases[final].stamp.is_before(release.stamp) { continue }
-      if not builds_on(releases, bases, at, final, traced) {
-        prove adds_suffix(release.label, releases[final].label)
-        fail out_of_order(releases[final], release)
-      }
-
-      traced.add((at, final))
-    }
-  }
-}
-
-// `traced` pairs releases with ancestors found earlier, so that a long line is only walked once.
-fn builds_on(
-  releases: [Release],
-  bases: [Int?],
-  at: Int,
-  ancestor: Int,
-  traced: Set<(Int, Int)>,
-) -> Bool {
-  proved require 0 <= at < bases.size and are_linked(releases, bases)
-  proved require every pair in traced { descends(releases, pair.0, pair.1) }
-  claim result == descends(releases, at, ancestor)
-
-  var current = at
-  while current != ancestor and not traced.has((current, ancestor)) {
-    current = bases[current] else return false
-  }
-
-  true
-}
-
-// Returns a label's first `size` bytes, if the rest is a suffix.
-fn stem_of(label: Str, size: Int) -> Str? {
-  next = try label.get(size)
-  if next.is_digit() { none } else { label.slice(0, size) }
 }
 
 fn out_of_style(first: Release, release: Release) -> Mistake {

@@ -39,9 +39,14 @@ test "an old line may be patched later, and nothing newer builds on the patch" {
   ]) == "1.0 1.0.1<1.0 1.1<1.0 2.0"
 }
 
-// Gives each label a line of its own, so that only the labels can be at fault.
+// Gives each label a line of its own, and the first the latest date.
 fn unrelated(labels: [Str]) -> Text {
-  links([labels.map(label => "line {label}\nrelease {label} 2026-01-01").join("\n")])
+  var text = ""
+  for index, label in labels {
+    text.add("line {label}\nrelease {label} {2026 - index}-01-01\n")
+  }
+
+  links([text])
 }
 
 fn style_refusal(line_number: Int, label: Str, first: Str) -> Text {
@@ -152,9 +157,55 @@ test "a label has to follow every label that it adds a suffix to" {
   expect after_a_patch("2.0", "2.0.1-rc1") == tie_refusal(6, "2.0.1-rc1", "2.0.1")
 }
 
-test "a label that only begins like another may come out before it" {
-  (lower, higher) = each(("1.1", "1.10"), ("1.1", "1.10-rc1"), ("1.9", "2.0-rc1"), ("1a", "1β"))
+const twenty_nines = "99999999999999999999"
+
+test "a label whose numbers put it after another may come out before it" {
+  (lower, higher) = each(
+    ("1.1", "1.10"),
+    ("1.1", "1.10-rc1"),
+    ("1.9", "2.0-rc1"),
+    ("1-rc9", "1-rc10"),
+    ("1.09", "1.10"),
+    ("1.002", "1.03"),
+    ("1.{twenty_nines}8", "1.{twenty_nines}9"),
+    ("1.{twenty_nines}", "1.1{twenty_nines}"),
+  )
   expect on_two_lines(lower, higher, "2026-01-31") == "{lower} {higher}"
+}
+
+test "any other label has to come out after a lower one that it wasn't built on" {
+  (lower, higher) = each(
+    ("1a", "1β"),
+    ("bookworm", "trixie"),
+    ("2.0-rc", "2.0-rc1"),
+    ("1.0-2", "1.0.1"),
+    ("1.02", "1.1"),
+    ("1.01.5", "1.1.6"),
+    ("bzip2-2.0", "bzip2-v1.10"),
+    ("1.٢", "1.٣"),
+  )
+  expect on_two_lines(lower, higher, "2026-01-31")
+    == "4: {higher} sorts after {lower} but came out earlier (2026-01-31, against 2026-02-01)"
+  expect on_two_lines(lower, higher, "2026-02-01") == tie_refusal(4, higher, lower)
+  expect on_two_lines(lower, higher, "2026-02-02") == "{lower} {higher}"
+}
+
+test "a release that follows its neighbor isn't thereby known to follow what that one does" {
+  // It follows the neighbor by date, then by being built on it, and then by its numbers.
+  expect links([
+    "line a\nrelease a 2026-02-01",
+    "line b from a\nrelease b 2026-02-01T09:00",
+    "line c\nrelease c 2026-02-01T10:00",
+  ]) == tie_refusal(6, "c", "a")
+  expect links([
+    "line a\nrelease a 2026-02-01T09:00",
+    "line b\nrelease b 2026-02-01T10:00",
+    "line c from b\nrelease c 2026-02-01",
+  ]) == tie_refusal(6, "c", "a")
+  expect links([
+    "line a\nrelease 1-rc1 2026-02-01\nrelease 1.1 2026-03-01",
+    "line b\nrelease 1.2 2026-02-01",
+  ]) == tie_refusal(5, "1.2", "1-rc1")
 }
 
 test "a line's releases of the same day need times" {

@@ -37,6 +37,26 @@ awk 'BEGIN {
 "$PROGRAM" log missing > out
 grep -qx '2.0.20000 is missing no fixes.' out
 
+# Numbers settle the order of no two code names. Half are dated in turn, and the rest share a day, each
+# on a line from the one before.
+awk 'function name(n) {
+  return sprintf("%c%c%c%c", 97 + int(n / 17576), 97 + int(n / 676) % 26, 97 + int(n / 26) % 26, 97 + n % 26)
+}
+BEGIN {
+  print "line main"
+  for (n = 0; n < 20000; n++) {
+    if (n < 10000) {
+      printf "release %s 2026-01-01T%02d:%02d:%02d\n", name(n), n / 3600, n / 60 % 60, n % 60
+    } else {
+      printf "line %d from %s\nrelease %s 2026-01-01\n", n, name(n - 1), name(n)
+    }
+    printf "  fix F%d\n", n
+  }
+}' > log
+
+"$PROGRAM" log check bdpf > out
+grep -qx 'bdpf passes.' out
+
 # One line of 20,000 releases waives a retired line's 1,001 fixes, and a third line brings one back.
 awk 'BEGIN {
   print "line 1.x retired\nrelease 1.0 2025-01-01"
