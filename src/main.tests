@@ -728,6 +728,26 @@ test "a description may mention another fix, and any word is an id" with scenari
   })
 }
 
+test "a fix without the word fix isn't taken for a comment" with scenarios {
+  with_tool(() => {
+    write_file(
+      "log",
+      """
+        line 1.x
+        release 1.0 2026-01-01
+        release 1.1 2026-02-01
+          fix #15 Slow listing
+          #16 Wrong sizes
+        line 2.x from 1.0
+        release 2.0 2026-03-01
+          fix #15
+        """,
+    )
+    expect run_command("log check")
+      == refused("log:5: `#16` needs `fix` before it, or a space after the `#` to be a comment")
+  })
+}
+
 test "a label in another style doesn't hide a lost fix" with scenarios {
   with_tool(() => {
     write_file(
