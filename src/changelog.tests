@@ -211,6 +211,25 @@ test "it doesn't matter where an id's digits and commas are" {
   expect refusal("{opening}fix {id}") == "3: the id `{id}` has a comma; each fix needs its own row"
 }
 
+test "no row that starts with an id like #16 is ignored, wherever it is" (number: u64, place: u8) {
+  rows = example.text().lines()
+  count = Int(place) % (rows.size + 1)
+  (above, below) = (rows[..count].map(row => "{row}\n").join(""), rows[count..].join("\n"))
+  advice = "needs `fix` before it, or a space after the `#` to be a comment"
+  for indent in [""] + spaces().map(space => "{space}") {
+    for id in ["#{number}", "#0{number}", "#{number}:", "#{number}a"] {
+      for note in ["", " Wrong sizes"] {
+        expect refusal("{above}{indent}{id}{note}\n{below}") == "{count + 1}: `{id}` {advice}"
+      }
+    }
+  }
+}
+
+test "a comment may have a number anywhere but straight after its first #" {
+  comment = each("#", "# 16", "#\t16", "##16", "# #16", "#-16", "#fix #16", "#٣")
+  expect parse("{opening}{comment}") == parse(opening)
+}
+
 test "a name can't contain a control character" {
   row = each("release 1\0 2026-02-01", "line b\u{1b}", "line b from 1\0", "fix A\u{202e}")
   expect refusal("{opening}{row}") == "3: a name can't contain a control character"
