@@ -72,8 +72,8 @@ otherwise 0.
 
 ## The changelog
 
-It's UTF-8 text, like [example.changelog](example.changelog). Indentation, blank rows and rows that
-start with `#` are ignored.
+It's UTF-8 text, like [example.changelog](example.changelog). Indentation, blank rows and
+[comments](#comments) are ignored.
 
 | Row | Meaning |
 |-|-|
@@ -126,6 +126,11 @@ sound order can be refused, as when a `1.0-2` that repackages `1.0` comes out af
 An unreleased release is later than any date, and two of them have equal times. So a line has one at
 most, and nothing dated is built on one. A retired line can't have one. Unreleased releases, and those
 of retired lines, count as the start of an upgrade like any other.
+
+### Comments
+
+A row that starts with `#` is a comment, unless a digit (0 to 9) follows at once. A row like
+`#16 Wrong sizes` is refused, indented or not: it needs `fix` before it, or a space after the `#`.
 
 ### Includes
 

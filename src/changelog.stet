@@ -75,6 +75,8 @@ fn Parser.read_row(edit self, row: Str) {
   words = unicode.words(row)
   match words {
     [] => {}
+    [first, ..] if is_numbered_id(first) =>
+      fail @mistake("`{first}` needs `fix` before it, or a space after the `#` to be a comment")
     [first, ..] if first.starts_with("#") => {}
     ["line", name] => @start_line(name, none)
     ["line", name, "retired"] => @start_line(name, none, is_retired: true)
@@ -94,6 +96,9 @@ fn Parser.read_row(edit self, row: Str) {
     else => fail @mistake("expected `line`, `release`, `fix`, `include`, `revert` or `waive`")
   }
 }
+
+// Taking a row like `#16 Wrong sizes` for a comment would leave its fix untracked.
+fn is_numbered_id(word: Str) -> Bool { word.bytes is ['#', '0'..='9', ..] }
 
 fn Parser.start_line(edit self, name: Str, take branch_point: Text?, is_retired: Bool = false) {
   if not @line_names.add(name) { fail @mistake("there's already a line {name}") }
