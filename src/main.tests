@@ -748,6 +748,26 @@ test "a fix without the word fix isn't taken for a comment" with scenarios {
   })
 }
 
+test "a commented-out release doesn't give its fixes to the one before" with scenarios {
+  with_tool(() => {
+    write_file(
+      "log",
+      """
+        line 1.x
+        release 1.0 2026-01-01
+        release 1.1 2026-02-01
+          fix #31 Wrong times
+        line 2.x from 1.0
+        release 2.0 2026-03-01
+        # release 2.1 unreleased
+          fix #31
+        """,
+    )
+    expect run_command("log check")
+      == refused("log:8: a fix can't follow 2.1, which is commented out; comment out its rows too")
+  })
+}
+
 test "a label in another style doesn't hide a lost fix" with scenarios {
   with_tool(() => {
     write_file(
