@@ -230,6 +230,61 @@ test "a comment may have a number anywhere but straight after its first #" {
   expect parse("{opening}{comment}") == parse(opening)
 }
 
+const rows_of_a_release: [(Str, Str)] = [
+  ("fix A", "a fix"),
+  ("include 0", "an include"),
+  ("revert B", "a revert"),
+  ("waive C Why", "a waiver"),
+]
+
+const comment_marks: [Str] = ["#", "# ", "  ##", "###\u{a0}\t"]
+const dates: [Str] = ["2026-02-01", "2026-02-01T09:00", "unreleased"]
+
+// `kept` says which of its rows aren't commented out. `aside` puts another comment before them.
+data Draft { is_commented: Bool, kept: [Bool; 4], aside: Bool, mark: u8, date: u8 }
+
+test "commenting rows out never moves one to another release" (drafts: List<Draft>) {
+  var text: Text = opening, without_comments: Text = opening
+  for number, draft in drafts {
+    mark = comment_marks[Int(draft.mark) % comment_marks.size]
+    heading = "release {number} {dates[Int(draft.date) % dates.size]}\n"
+    text.add(if draft.is_commented { mark + heading } else { heading })
+    without_comments.add(if draft.is_commented { "\n" } else { heading })
+    if draft.aside {
+      text.add("\n# An aside.\n")
+      without_comments.add("\n\n")
+    }
+
+    for index, (row, kind) in rows_of_a_release {
+      is_kept = draft.kept[index]
+      if is_kept and draft.is_commented {
+        problem = "can't follow {number}, which is commented out; comment out its rows too"
+        expect refusal(text + row) == "{text.count("\n") + 1}: {kind} {problem}"
+      }
+
+      is_live = is_kept and not draft.is_commented
+      text.add(if is_live { "{row}\n" } else { "{mark}{row}\n" })
+      without_comments.add(if is_live { "{row}\n" } else { "\n" })
+    }
+  }
+
+  expect parse(text) == parse(without_comments)
+}
+
+test "a comment that only resembles a release is ignored" {
+  comment = each(
+    "# release notes follow",
+    "# release 2.1",
+    "# release 2.1 2026-02-30",
+    "# release 2.1 Unreleased",
+    "# release 2.1 unreleased soon",
+    "# Release 2.1 unreleased",
+    "# the release 2.1 unreleased",
+    "# # release 2.1 unreleased",
+  )
+  expect parse("{opening}{comment}\nfix A") == parse("{opening}\nfix A")
+}
+
 test "a name can't contain a control character" {
   row = each("release 1\0 2026-02-01", "line b\u{1b}", "line b from 1\0", "fix A\u{202e}")
   expect refusal("{opening}{row}") == "3: a name can't contain a control character"
