@@ -49,6 +49,8 @@ None.
 - `notes` shows the destination's waivers on a downgrade too.
 - A release that's named twice is checked twice.
 - Counts have commas, as in `(1,200 waived)`.
+- A comment's leading `#` signs end at the first other character, so `## release 2.1 unreleased` is a
+  commented-out release, and `# # release 2.1 unreleased` isn't.
 - Rows end with LF or CR LF. Any other line break inside a row is refused, even in a comment.
 - Other control characters in a description or a reason are shown as U+FFFD.
 - Times have no zone, and dates in the future are allowed.

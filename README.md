@@ -132,6 +132,11 @@ of retired lines, count as the start of an upgrade like any other.
 A row that starts with `#` is a comment, unless a digit (0 to 9) follows at once. A row like
 `#16 Wrong sizes` is refused, indented or not: it needs `fix` before it, or a space after the `#`.
 
+A comment is a commented-out release if, without its leading `#` signs, it has just three words:
+`release`, any word, and a valid date or `unreleased`. A `fix`, `include`, `revert` or `waive` row is
+refused if it follows one with no `release` row between, since it would go to the release before. So
+comment out a release with all its rows. Other comments are ignored.
+
 ### Includes
 
 `include 1.11` gives a release the fixes that 1.11 has, however it came by them, and releases that are

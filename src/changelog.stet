@@ -59,6 +59,8 @@ type Parser {
   line_names: Set<Text> = Set(),
   labels: Set<Text> = Set(),
   releases: List<Release> = [],
+  // the label of a commented-out release that's below the last real one
+  commented_out: Text? = none,
 }
   claim @releases.all_distinct(release => release.label)
   claim every release in @releases { @labels.has(release.label) and not release.label.has(0) }
@@ -77,7 +79,7 @@ fn Parser.read_row(edit self, row: Str) {
     [] => {}
     [first, ..] if is_numbered_id(first) =>
       fail @mistake("`{first}` needs `fix` before it, or a space after the `#` to be a comment")
-    [first, ..] if first.starts_with("#") => {}
+    [first, ..] if first.starts_with("#") => @read_comment(row)
     ["line", name] => @start_line(name, none)
     ["line", name, "retired"] => @start_line(name, none, is_retired: true)
     ["line", name, "from", label] => @start_line(name, @checked_name(label))
@@ -100,6 +102,11 @@ fn Parser.read_row(edit self, row: Str) {
 // Taking a row like `#16 Wrong sizes` for a comment would leave its fix untracked.
 fn is_numbered_id(word: Str) -> Bool { word.bytes is ['#', '0'..='9', ..] }
 
+fn Parser.read_comment(edit self, row: Str) {
+  words = unicode.words(unicode.trim(row).trim_start_chars("#"))
+  if words is ["release", label, date] and Stamp.parse(date) is not none { @commented_out = label }
+}
+
 fn Parser.start_line(edit self, name: Str, take branch_point: Text?, is_retired: Bool = false) {
   if not @line_names.add(name) { fail @mistake("there's already a line {name}") }
   @line = Line { name: @checked_name(name), branch_point, is_retired, line_number: @line_number }
@@ -115,6 +122,7 @@ fn Parser.start_release(edit self, label: Str, date: Str) {
   }
 
   @releases.push(Release { label: @checked_name(label), stamp, line, line_number: @line_number })
+  @commented_out = none
 }
 
 fn Parser.add_change(edit self, action: Action, id: Str, note_words: [Str]) {
@@ -153,6 +161,13 @@ fn Parser.add_include(edit self, label: Str) {
 fn Parser.release_above(self, row_kind: Str) -> Int {
   if @releases.is_empty() or @line != @releases[@releases.size - 1].line {
     fail @mistake("{row_kind} needs a `release` above it, in the same line")
+  }
+
+  // The row would go to the release before, which may have shipped without it.
+  if @commented_out is some(label) {
+    fail @mistake(
+      "{row_kind} can't follow {label}, which is commented out; comment out its rows too"
+    )
   }
 
   @releases.size - 1
