@@ -64,6 +64,43 @@ test "notes also goes backward, or nowhere" with scenarios {
   })
 }
 
+test "a backport doesn't reword notes that are already out" with scenarios {
+  with_tool(() => {
+    write_file(
+      "log",
+      """
+        line 1.x
+        release 1.0 2026-01-01
+        release 1.1 2026-04-01T15:00
+        fix #1 backported from 2.0
+        fix #3 Lost names
+        fix #4 Slow start
+        release 1.2 unreleased
+        fix #2 draft words
+        line 2.x from 1.0
+        release 2.0 2026-03-01
+        fix #1 Crash on load
+        fix #2 Wrong times
+        fix #3
+        fix #4
+        release 2.1 2026-04-01T09:00
+        fix #4 Starts slowly
+        """,
+    )
+    expect run_command("log notes 1.0 2.0") == printed("""
+      Upgrading from 1.0 to 2.0
+
+      Gains 4 fixes:
+        #1  Crash on load
+        #2  Wrong times
+        #3  Lost names
+        #4  Slow start
+
+      Loses no fixes.
+      """)
+  })
+}
+
 test "missing checks the newest release of each line" with scenarios {
   with_tool(() => {
     expect run_command("log missing") == printed(
