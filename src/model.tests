@@ -190,8 +190,9 @@ fn Shipped.has(self, fix: Text) -> Bool { @source.fixes.has(fix) }
 fn Shipped.describes(self, fix: Str) -> Bool { @entry.contains("fix {fix} ") }
 
 fn described(shipped: [Shipped], fix: Str) -> Text {
-  lowest = shipped.first_where(release => release.describes(fix)) else return fix
-  "{fix}  What {lowest.label} says of {fix}"
+  describers = shipped.filter(release => release.describes(fix))
+  first = describers.min_by(release => (release.when.year, release.number)) else return fix
+  "{fix}  What {first.label} says of {fix}"
 }
 
 fn loss(shipped: [Shipped], end: Shipped, fix: Str) -> Text {

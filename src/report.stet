@@ -1,4 +1,5 @@
 // Words the commands' answers.
+import ./changelog { Release }
 import ./contents
 import ./history { History }
 import ./upgrade
@@ -7,9 +8,45 @@ import ./waivers
 
 pub type Report { history: read History, descriptions: Map<Text, Text> }
 
+// The words that a release gives for a fix. A revert's reason isn't a description.
+spec fn description_in(release: Release, fix: Str) -> Text? {
+  change = try release.changes.get(fix)
+  if change.action is :fix and not change.note.is_empty() { change.note } else { none }
+}
+
+// Times don't count, and unreleased is later than any day.
+spec fn has_earlier_day(one: Release, other: Release) -> Bool {
+  one.stamp is :dated(day, _)
+    and (other.stamp is :unreleased or other.stamp is :dated(other_day, _) and day < other_day)
+}
+
+// Whether a release describes a fix, with none doing so on an earlier day, nor a lower one that day.
+spec fn describes_first(releases: [Release], at: Int, fix: Str) -> Bool {
+  0 <= at < releases.size
+    and description_in(releases[at], fix) is not none
+    and every other in 0..releases.size {
+      if description_in(releases[other], fix) is not none {
+        has_earlier_day(releases[at], releases[other])
+          or at <= other and not has_earlier_day(releases[other], releases[at])
+      }
+    }
+}
+
 // A fix only has to be described once. If it's described again, the lowest release's words are
 // used.
 pub fn Report.new(history: History) -> Report {
+  claim every fix, words in result.descriptions {
+    any at in 0..history.releases.size {
+      describes_first(history.releases, at, fix) and description_in(history.releases[at], fix) == words
+    }
+  }
+
+  claim every release in history.releases {
+    every fix: Text {
+      if description_in(release, fix) is not none { result.descriptions.has(fix) }
+    }
+  }
+
   var descriptions = Map<Text, Text>()
   for release in history.releases {
     for fix, change in release.changes {
