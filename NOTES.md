@@ -26,6 +26,7 @@ None.
     that has none.
 12. An `include` row never takes a fix away from a release.
 13. An `include` row never brings a fix that the named release lacks.
+14. A release on a later day never replaces a fix's description.
 
 ## Other rules
 - Only the first mistake that's found in a changelog is reported, with its line number.
@@ -45,7 +46,7 @@ None.
 - Applying a fix that the release already inherits is allowed.
 - A release may include the same release twice.
 - Waiving a fix that's still waived is allowed, and the nearer reason is shown.
-- A fix is shown with the description from the lowest release that gives one. A reason isn't one.
+- The reason on a `revert` or `waive` row is never shown as a fix's description.
 - `notes` shows the destination's waivers on a downgrade too.
 - A release that's named twice is checked twice.
 - Counts have commas, as in `(1,200 waived)`.

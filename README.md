@@ -94,6 +94,9 @@ Two words look alike if each has a digit (0 to 9), and they're equal without the
 Otherwise any word is an ID, and later words aren't looked at. So `fix #15 and #16` is only #15, and
 `fix crash on load` and `fix crash on save` are one fix.
 
+Every command takes a fix's description from the release with the earliest day that gives one.
+Unreleased is later than any day. Times don't count, and a tie goes to the lowest release.
+
 Lines and their releases may be listed in any order. Labels are ordered by glibc's `strverscmp`, and
 each release is built on the one before it in its line, or else on the branch point. The changelog is
 refused unless each line's dates confirm that order, so two releases of a line on the same day need
@@ -225,6 +228,11 @@ includes.
 - Adding an `include` row takes no fix away from any release. It brings only fixes that the named
   release has.
 
+**Which description a fix has**
+
+- A fix has a description exactly if a `fix` row gives one. It's the one from the earliest day, and on
+  a tie, from the lowest release. Adding a release of a later day never replaces it.
+
 **What an upgrade gains and loses**
 
 - The starting release's fixes, plus those gained and minus those lost, are exactly the
@@ -260,8 +268,9 @@ the labels' order, assuming that C's answer is right and that `strverscmp` is a 
 - Reading the file, apart from the rules above on shared labels and retired lines. That covers refusing
   two ids on a row, a second mention, a waiver with no reason or an `include` without exactly one label.
 - That a valid changelog gets an answer, and which mistake a refusal names.
-- Printing: the wording, the order of every list, the descriptions and reasons, and that each command
-  prints the answer for the releases that you asked about, the right way round.
+- Printing: the wording, the order of every list, that each description and reason is shown with its
+  fix, and that each command prints the answer for the releases that you asked about, the right way
+  round.
 - Turning a verdict or an error into the exit code.
 - The C code.
 

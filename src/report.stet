@@ -20,7 +20,8 @@ spec fn has_earlier_day(one: Release, other: Release) -> Bool {
     and (other.stamp is :unreleased or other.stamp is :dated(other_day, _) and day < other_day)
 }
 
-// Whether a release describes a fix, with none doing so on an earlier day, nor a lower one that day.
+// Whether a release describes a fix, with none doing so on an earlier day, nor a lower one that
+// day.
 spec fn describes_first(releases: [Release], at: Int, fix: Str) -> Bool {
   0 <= at < releases.size
     and description_in(releases[at], fix) is not none
@@ -32,12 +33,33 @@ spec fn describes_first(releases: [Release], at: Int, fix: Str) -> Bool {
     }
 }
 
-// A fix only has to be described once. If it's described again, the lowest release's words are
-// used.
+// Adding a release of a later day, wherever its label sorts, leaves a fix's description alone.
+pub proof fn a_later_release_rewords_nothing(
+  releases: [Release],
+  at: Int,
+  fix: Str,
+  added: Release,
+  place: Int,
+) {
+  require describes_first(releases, at, fix), has_earlier_day(releases[at], added)
+  require 0 <= place <= releases.size
+
+  spec extended = releases[..place] + [added] + releases[place..]
+  claim every first in 0..extended.size {
+    if describes_first(extended, first, fix) {
+      description_in(extended[first], fix) == description_in(releases[at], fix)
+    }
+  }
+
+  prove describes_first(extended, if at < place { at } else { at + 1 }, fix)
+}
+
+// A fix only has to be described once. If it's described again, the earliest day's words are used.
 pub fn Report.new(history: History) -> Report {
   claim every fix, words in result.descriptions {
     any at in 0..history.releases.size {
-      describes_first(history.releases, at, fix) and description_in(history.releases[at], fix) == words
+      describes_first(history.releases, at, fix)
+        and description_in(history.releases[at], fix) == words
     }
   }
 
@@ -48,15 +70,56 @@ pub fn Report.new(history: History) -> Report {
   }
 
   var descriptions = Map<Text, Text>()
-  for release in history.releases {
-    for fix, change in release.changes {
-      if change.action is :fix and not change.note.is_empty() and not descriptions.has(fix) {
-        descriptions[fix] = change.note
-      }
-    }
+  for fix, at in first_describers(history.releases) {
+    descriptions[fix] = history.releases[at].changes[fix].note
   }
 
   Report { history, descriptions }
+}
+
+// Returns the release that each fix's description comes from.
+fn first_describers(releases: [Release]) -> Map<Text, Int> {
+  claim every fix, at in result { describes_first(releases, at, fix) }
+  claim every release in releases {
+    every fix: Text {
+      if description_in(release, fix) is not none { result.has(fix) }
+    }
+  }
+
+  var describers = Map<Text, Int>()
+  for at, release in releases {
+    invariant every fix, first in describers { describes_first(releases[..at], first, fix) }
+    invariant every done in 0..at {
+      every fix: Text {
+        if description_in(releases[done], fix) is not none { describers.has(fix) }
+      }
+    }
+
+    for fix, change in release.changes {
+      invariant every other, first in describers {
+        describes_first(releases[..if _rest.has(other) { at } else { at + 1 }], first, other)
+      }
+
+      invariant every done in 0..=at {
+        every other: Text {
+          if description_in(releases[done], other) is not none
+              and (done < at or not _rest.has(other)) {
+            describers.has(other)
+          }
+        }
+      }
+
+      if change.action is :revert or change.note.is_empty() { continue }
+      if describers.get(fix) is some(lower)
+          and not release.stamp.is_on_earlier_day(releases[lower].stamp) {
+        continue
+      }
+
+      describers[fix] = at
+    }
+  }
+
+  describers
 }
 
 pub fn Report.fixes(self, at: Int) -> Text {

@@ -30,6 +30,12 @@ pub fn Stamp.is_before(self, other: Stamp) -> Bool {
   clock is some(mine) and other_clock is some(theirs) and mine < theirs
 }
 
+pub fn Stamp.is_on_earlier_day(self, other: Stamp) -> Bool {
+  :dated(date, _) = self else return false
+  :dated(other_date, _) = other else return true
+  date < other_date
+}
+
 pub Stamp is Shown {
   fn text(self) -> Text {
     match self {
