@@ -1,6 +1,6 @@
 // Which fixes a release holds. This takes a History's lists one by one, since `include` rows need
 // the answer while the History is still being made. Everything else asks contents.stet.
-import ./changelog { Include, Release }
+import ./changelog { Action, Change, Include, Release }
 
 pub spec fn names(rows: [Include], release: Release) -> Bool {
   any include in rows { include.label == release.label }
@@ -76,20 +76,22 @@ pub fn list(releases: [Release], bases: [Int?], brought: [Set<Text>], at: Int) -
   }
 
   // Going back from the release, the first mention of a fix settles it.
-  var present = Set<Text>(), reverted = Set<Text>()
+  var holding = Holding {}
   var next: Int? = at
   while next is some(current) {
     invariant if next is some(rest) { 0 <= rest <= at }
     invariant every fix: Text {
       holds(releases, bases, at, fix)
-        == (present.has(fix)
-          or not reverted.has(fix) and next is some(rest) and holds(releases, bases, rest, fix))
+        == (holding.present.has(fix)
+          or not holding.reverted.has(fix)
+            and next is some(rest)
+            and holds(releases, bases, rest, fix))
     }
 
     invariant every fix: Text {
       stands_reverted(releases, bases, at, fix)
-        == (reverted.has(fix)
-          or not present.has(fix)
+        == (holding.reverted.has(fix)
+          or not holding.present.has(fix)
             and next is some(rest)
             and stands_reverted(releases, bases, rest, fix))
     }
@@ -108,39 +110,61 @@ pub fn list(releases: [Release], bases: [Int?], brought: [Set<Text>], at: Int) -
         }
     }
 
-    changes = releases[current].changes
-    for fix, change in changes {
-      invariant every other: Text {
-        holds(releases, bases, at, other)
-          == (present.has(other)
-            or not reverted.has(other) and holds(releases, bases, current, other))
-      }
-
-      invariant every other: Text {
-        stands_reverted(releases, bases, at, other)
-          == (reverted.has(other)
-            or not present.has(other) and stands_reverted(releases, bases, current, other))
-      }
-
-      invariant every other, _ in changes {
-        _rest.has(other) or present.has(other) or reverted.has(other)
-      }
-
-      match change.action {
-        :fix => if not reverted.has(fix) { present.add(fix) }
-        :revert => if not present.has(fix) { reverted.add(fix) }
-      }
-    }
-
-    included = brought[current]
-    for fix in included {
-      invariant every other in present { holds(releases, bases, at, other) }
-
-      if not reverted.has(fix) { present.add(fix) }
-    }
-
+    holding.add_changes(releases[current].changes)
+    holding.add_brought(brought[current])
     next = bases[current]
   }
 
-  Holding { present, reverted }
+  holding
+}
+
+spec fn has_row(changes: Map<Text, Change>, action: Action, fix: Str) -> Bool {
+  changes.get(fix) is some(change) and change.action == action
+}
+
+// Only the changes to fixes that aren't settled yet count.
+fn Holding.add_changes(edit self, changes: Map<Text, Change>) {
+  claim every fix: Text {
+    @present.has(fix)
+      == ((old @present).has(fix) or not (old @reverted).has(fix) and has_row(changes, :fix, fix))
+  }
+
+  claim every fix: Text {
+    @reverted.has(fix)
+      == ((old @reverted).has(fix)
+        or not (old @present).has(fix) and has_row(changes, :revert, fix))
+  }
+
+  for fix, change in changes {
+    invariant every other: Text {
+      @present.has(other)
+        == ((old @present).has(other)
+          or not _rest.has(other)
+            and not (old @reverted).has(other)
+            and has_row(changes, :fix, other))
+    }
+
+    invariant every other: Text {
+      @reverted.has(other)
+        == ((old @reverted).has(other)
+          or not _rest.has(other)
+            and not (old @present).has(other)
+            and has_row(changes, :revert, other))
+    }
+
+    match change.action {
+      :fix => if not @reverted.has(fix) { @present.add(fix) }
+      :revert => if not @present.has(fix) { @reverted.add(fix) }
+    }
+  }
+}
+
+fn Holding.add_brought(edit self, brought: Set<Text>) {
+  claim every fix: Text {
+    @present.has(fix) == ((old @present).has(fix) or not @reverted.has(fix) and brought.has(fix))
+  }
+
+  for fix in brought {
+    if not @reverted.has(fix) { @present.add(fix) }
+  }
 }

@@ -153,6 +153,14 @@ pub fn add_applied(history: History, at: Int, edit applied: Set<Text>) {
   proved require are_held_below(history, at, applied)
   claim are_held_below(history, at + 1, applied)
 
+  // A fix that no lower release has can only come from the release's own row.
+  prove every fix: Text {
+    if not applied.has(fix) {
+      contains(history, at, fix)
+        == (history.releases[at].changes.get(fix) is some(change) and change.action is :fix)
+    }
+  }
+
   for fix, change in history.releases[at].changes {
     if change.action is :fix { applied.add(fix) }
   }
