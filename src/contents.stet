@@ -152,9 +152,10 @@ pub proof fn waivers_change_no_fixes(one: History, other: History, at: Int, fix:
   require include_alike(one, other, at)
   claim contains(one, at, fix) == contains(other, at, fix)
 
+  // This shows that `other` has each fix of `one`.
   an_include_takes_no_fix_away(one, other, at, fix)
 
-  // That shows that `other` has each fix of `one`, and this that it has no more.
+  // And this shows that it has no more.
   an_include_invents_no_fix(one, other, at, fix)
 }
 

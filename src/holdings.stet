@@ -79,7 +79,6 @@ pub fn list(releases: [Release], bases: [Int?], brought: [Set<Text>], at: Int) -
   var holding = Holding {}
   var next: Int? = at
   while next is some(current) {
-    invariant if next is some(rest) { 0 <= rest <= at }
     invariant every fix: Text {
       holds(releases, bases, at, fix)
         == (holding.present.has(fix)
@@ -96,10 +95,7 @@ pub fn list(releases: [Release], bases: [Int?], brought: [Set<Text>], at: Int) -
             and stands_reverted(releases, bases, rest, fix))
     }
 
-    prove every fix: Text {
-      brought[current].has(fix) == is_brought(releases, bases, current, fix)
-    }
-
+    // A release's own rows come first, so a fix that's brought and then reverted stays out.
     prove every fix: Text {
       holds(releases, bases, current, fix)
         == if releases[current].changes.get(fix) is some(change) {

@@ -141,9 +141,7 @@ fn lowest_unconfirmed(
   var lowest: Int? = none, ancestor: Int? = high
   var end = high
   while end > 0 {
-    invariant 0 <= end <= (lowest else high)
     invariant every done in end..(lowest else high) { is_confirmed(releases, done, high) }
-    invariant if ancestor is some(at) { 0 <= at <= high }
     invariant every other in 0..end {
       descends(releases, high, other) == (ancestor is some(at) and descends(releases, at, other))
     }

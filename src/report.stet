@@ -50,8 +50,6 @@ pub proof fn a_later_release_rewords_nothing(
       description_in(extended[first], fix) == description_in(releases[at], fix)
     }
   }
-
-  prove describes_first(extended, if at < place { at } else { at + 1 }, fix)
 }
 
 // A fix only has to be described once. If it's described again, the earliest day's words are used.
