@@ -266,7 +266,8 @@ the labels' order, assuming that C's answer is right and that `strverscmp` is a 
 ## What's only tested
 
 - Reading the file, apart from the rules above on shared labels and retired lines. That covers refusing
-  two ids on a row, a second mention, a waiver with no reason or an `include` without exactly one label.
+  two ids on a row, a second mention, a waiver with no reason or an `include` without exactly one label,
+  and both rules on comments.
 - That a valid changelog gets an answer, and which mistake a refusal names.
 - Printing: the wording, the order of every list, that each description and reason is shown with its
   fix, and that each command prints the answer for the releases that you asked about, the right way
