@@ -1,7 +1,8 @@
 // Works out which fixes a release contains.
-import ./changelog { Action, Mistake }
+import ./changelog { Action }
 import ./history { History, descends, predates }
 import ./holdings
+import ./mistakes
 
 spec fn does(history: History, at: Int, action: Action, fix: Str) -> Bool {
   0 <= at < history.releases.size
@@ -285,12 +286,7 @@ pub fn check_reverts(history: History) {
   for at, release in history.releases {
     for fix, change in release.changes {
       if change.action is :revert and not is_received(history, at, fix) {
-        nor_included = if release.includes.is_empty() { "" } else { ", and no include brings it" }
-        fail Mistake {
-          line_number: change.line_number,
-          message: "{release.label} reverts {fix}, but wasn't built on a release that has it"
-            + nor_included,
-        }
+        fail mistakes.idle_revert(release, fix, change)
       }
     }
   }

@@ -1,3 +1,4 @@
+import ./changelog { Mistake }
 import ./example
 
 fn fixes(label: Str) -> List<Text> { fixes_in(example.load(), example.at(label)).keys() }

@@ -1,8 +1,9 @@
 // Puts the releases in version order, and links each to its base: the release that it was built on.
-import ./changelog { Mistake, Release }
+import ./changelog { Release }
 import ./holdings
 import ./includes
 import ./labels
+import ./mistakes { bad_branch, out_of_order, out_of_style }
 import ./order
 import ./stamp { Stamp }
 import ./versions { Ranking, Versions }
@@ -255,13 +256,12 @@ fn find_base(releases: [Release], bases: [Int?], at: Int) -> Int? {
 
   label = try line.branch_point
   point = releases.find_where(other => other.label == label)
-    else fail bad_branch(release, label, "there's no such release")
-  if point >= at { fail bad_branch(release, label, "it isn't a lower version") }
+    else fail bad_branch(release, label, :unknown)
+  if point >= at { fail bad_branch(release, label, :not_lower) }
   if find_later(release.stamp, releases, bases, point) is some(later) {
-    subject = if later == point { "it" } else { "it builds on {releases[later].label}, which" }
     stamp = releases[later].stamp
-    problem = if stamp is :unreleased { "is unreleased" } else { "came out later, on {stamp}" }
-    fail bad_branch(release, label, "{subject} {problem}")
+    if later == point { fail bad_branch(release, label, :later(stamp)) }
+    fail bad_branch(release, label, :builds_on_later(releases[later].label, stamp))
   }
 
   point
@@ -292,37 +292,4 @@ proof fn a_later_stamp_predates_less(early: Stamp, late: Stamp, releases: [Relea
 
 fn check_succession(previous: Release, release: Release) {
   if not previous.stamp.is_before(release.stamp) { fail out_of_order(previous, release) }
-}
-
-fn out_of_style(first: Release, release: Release) -> Mistake {
-  advice = "give every label the same text before its first digit, or give none a digit"
-  Mistake {
-    line_number: release.line_number,
-    message: "{release.label} isn't in the style of {first.label}; {advice}",
-  }
-}
-
-fn out_of_order(lower: Release, release: Release) -> Mistake {
-  problem = match release.stamp {
-    :unreleased if release.line.name == lower.line.name =>
-      "is unreleased too; a line can have only one unreleased release"
-    :unreleased => "is unreleased too, and isn't built on it"
-    _ if lower.stamp is :unreleased => "has come out, while {lower.label} is unreleased"
-    _ if release.stamp.is_before(lower.stamp) =>
-      "came out earlier ({release.stamp}, against {lower.stamp})"
-    :dated(date, _) =>
-      "has the same date; give both a time that shows their order, like {date}T14:30"
-  }
-
-  Mistake {
-    line_number: release.line_number,
-    message: "{release.label} sorts after {lower.label} but {problem}",
-  }
-}
-
-fn bad_branch(first: Release, branch_point: Str, reason: Str) -> Mistake {
-  Mistake {
-    line_number: first.line.line_number,
-    message: "{first.label} can't branch from {branch_point}: {reason}",
-  }
 }

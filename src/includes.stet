@@ -1,6 +1,7 @@
 // Checks the `include` rows, and works out what they bring. Releases are in version order here.
-import ./changelog { Include, Mistake, Release }
+import ./changelog { Include, Release }
 import ./holdings { Holding, are_brought }
+import ./mistakes { bad_include }
 
 // Whether a label is that of a lower release, which isn't dated after the release `at`.
 spec fn can_include(releases: [Release], at: Int, label: Str) -> Bool {
@@ -78,23 +79,10 @@ fn find_named(releases: [Release], at: Int, include: Include) -> Int {
 
   release = releases[at]
   named = releases.find_where(other => other.label == include.label)
-    else fail bad_include(release, include, "there's no such release")
-  if named >= at {
-    fail bad_include(release, include, "it isn't a lower version")
-  }
+    else fail bad_include(release, include, :unknown)
+  if named >= at { fail bad_include(release, include, :not_lower) }
 
   stamp = releases[named].stamp
-  if release.stamp.is_before(stamp) {
-    problem = if stamp is :unreleased { "is unreleased" } else { "came out later, on {stamp}" }
-    fail bad_include(release, include, "it {problem}")
-  }
-
+  if release.stamp.is_before(stamp) { fail bad_include(release, include, :later(stamp)) }
   named
-}
-
-fn bad_include(release: Release, include: Include, reason: Str) -> Mistake {
-  Mistake {
-    line_number: include.line_number,
-    message: "{release.label} can't include {include.label}: {reason}",
-  }
 }

@@ -1,8 +1,8 @@
 // Works out which fixes a release does without on purpose.
-import ./changelog { Mistake }
 import ./contents { contains }
 import ./history { History, descends }
 import ./missing
+import ./mistakes
 
 spec fn waives(history: History, at: Int, fix: Str) -> Bool {
   0 <= at < history.releases.size and history.releases[at].waivers.has(fix)
@@ -155,13 +155,9 @@ pub fn check_waivers(history: History) {
   var applied = Set<Text>()
   for at, release in history.releases {
     for fix, waiver in release.waivers {
-      has_fix = contents.has_fix(history, at, fix)
-      if has_fix or not applied.has(fix) {
-        problem = if has_fix { "has that fix" } else { "no lower release has that fix" }
-        fail Mistake {
-          line_number: waiver.line_number,
-          message: "{release.label} waives {fix}, but {problem}",
-        }
+      is_present = contents.has_fix(history, at, fix)
+      if is_present or not applied.has(fix) {
+        fail mistakes.idle_waiver(release, fix, waiver, is_present)
       }
     }
 

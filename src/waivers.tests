@@ -1,3 +1,4 @@
+import ./changelog
 import ./example
 
 // The rows follow the example's, starting at line 26, in 3.0.
