@@ -1,7 +1,8 @@
 // Works out which fixes a release contains.
 import ./changelog { Action }
-import ./history { History, descends, predates }
+import ./history { History }
 import ./holdings
+import ./lineage { descends }
 import ./mistakes
 
 spec fn does(history: History, at: Int, action: Action, fix: Str) -> Bool {
@@ -158,28 +159,6 @@ pub proof fn waivers_change_no_fixes(one: History, other: History, at: Int, fix:
 
   // And this shows that it has no more.
   an_include_invents_no_fix(one, other, at, fix)
-}
-
-// No release inherits the fixes of one that came out after it.
-pub proof fn nothing_builds_on_a_later_release(history: History, at: Int, ancestor: Int) {
-  require descends(history.releases, at, ancestor)
-  claim not history.releases[at].stamp.is_before(history.releases[ancestor].stamp)
-  claim if history.releases[ancestor].stamp is :unreleased {
-    history.releases[at].stamp is :unreleased
-  }
-
-  predates_covers_every_ancestor(history, at, at, ancestor)
-}
-
-proof fn predates_covers_every_ancestor(history: History, release: Int, at: Int, ancestor: Int) {
-  require history.has_release(release), descends(history.releases, at, ancestor)
-  require not predates(history.releases[release].stamp, history.releases, at)
-  claim not history.releases[release].stamp.is_before(history.releases[ancestor].stamp)
-  decreases max(at, 0)
-
-  if at != ancestor and history.bases[at] is some(base) {
-    predates_covers_every_ancestor(history, release, base, ancestor)
-  }
 }
 
 // Returns a release's fixes, with the most recently applied first.

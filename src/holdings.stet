@@ -1,6 +1,7 @@
 // Which fixes a release holds. This takes a History's lists one by one, since `include` rows need
 // the answer while the History is still being made. Everything else asks contents.stet.
 import ./changelog { Action, Change, Include, Release }
+import ./lineage { are_bases }
 
 pub spec fn names(rows: [Include], release: Release) -> Bool {
   any include in rows { include.label == release.label }
@@ -52,17 +53,13 @@ pub spec fn is_brought(releases: [Release], bases: [Int?], at: Int, fix: Str) ->
   }
 }
 
-pub spec fn are_bases(releases: [Release], bases: [Int?]) -> Bool {
-  bases.size == releases.size and every at in 0..bases.size {
-    if bases[at] is some(base) { 0 <= base < at }
-  }
-}
-
 // Whether these are the fixes that `include` rows bring to the first releases.
 pub spec fn are_brought(releases: [Release], bases: [Int?], brought: [Set<Text>]) -> Bool {
-  are_bases(releases, bases) and brought.size <= releases.size and every at in 0..brought.size {
-    every fix: Text { brought[at].has(fix) == is_brought(releases, bases, at, fix) }
-  }
+  are_bases(releases, bases, releases.size)
+    and brought.size <= releases.size
+    and every at in 0..brought.size {
+      every fix: Text { brought[at].has(fix) == is_brought(releases, bases, at, fix) }
+    }
 }
 
 pub data Holding { present: Set<Text> = Set(), reverted: Set<Text> = Set() }

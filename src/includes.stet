@@ -1,6 +1,7 @@
 // Checks the `include` rows, and works out what they bring. Releases are in version order here.
 import ./changelog { Include, Release }
 import ./holdings { Holding, are_brought }
+import ./lineage
 import ./mistakes { bad_include }
 
 // Whether a label is that of a lower release, which isn't dated after the release `at`.
@@ -21,7 +22,7 @@ pub spec fn are_sound(releases: [Release]) -> Bool {
 // Returns the fixes that are brought to each release, in the order that `fixes` lists them.
 pub fn find_brought(releases: [Release], bases: [Int?]) -> List<Set<Text>> {
   proved require releases.all_distinct(release => release.label)
-  proved require holdings.are_bases(releases, bases)
+  proved require lineage.are_bases(releases, bases, releases.size)
   claim succeeds == are_sound(releases)
   claim if succeeds {
     result.size == releases.size and are_brought(releases, bases, result)

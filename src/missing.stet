@@ -1,6 +1,7 @@
 // Finds the upgrades that take a fix away.
 import ./contents { contains }
-import ./history { History, only_the_newest_is_unreleased }
+import ./history { History }
+import ./lineage
 
 // Returns each fix that `destination` lacks and a lower release has. Its value says, for each lower
 // release, whether that one has it.
@@ -116,7 +117,7 @@ proof fn the_newest_or_its_base_is_current(history: History, newest: Int, at: In
       or history.releases[newest].stamp is :unreleased and history.bases[newest] == at)
 
   if at != newest and history.bases[newest] is some(base) {
-    only_the_newest_is_unreleased(history, at, newest)
+    lineage.only_the_newest_is_unreleased(history.releases, at, newest)
   }
 }
 

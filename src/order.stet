@@ -1,17 +1,13 @@
 // Looks for two releases whose order nothing confirms. Releases are in version order here.
 import ./changelog { Release }
-import ./history { declared_base, descends, is_confirmed }
+import ./history { is_confirmed }
 import ./labels { numbers_settle }
+import ./lineage { are_bases, descends }
 
 // Comparing every two releases would be slow. So for each release, these say where a span starts
 // that ends just below it, and whose releases all precede it in one way. Whatever follows that
 // release in the same way follows the whole span.
 data Spans { by_numbers: List<Int>, by_date: List<Int>, by_descent: List<Int> }
-
-spec fn are_declared(releases: [Release], bases: [Int?]) -> Bool {
-  bases.size == releases.size
-    and every at in 0..bases.size { bases[at] == declared_base(releases, at) }
-}
 
 spec fn are_runs(releases: [Release], runs: [List<[u8]>]) -> Bool {
   runs.size == releases.size and every at in 0..runs.size {
@@ -53,7 +49,7 @@ spec fn are_spans(releases: [Release], bases: [Int?], spans: Spans) -> Bool {
 
 // Returns the positions of two releases whose order is unconfirmed, the lower first.
 pub fn find_unconfirmed(releases: [Release], bases: [Int?]) -> (Int, Int)? {
-  proved require are_declared(releases, bases)
+  proved require are_bases(releases, bases, releases.size)
   claim (result is none) == history.is_order_confirmed(releases)
   claim if result is some((low, high)) {
     0 <= low < high < releases.size and not is_confirmed(releases, low, high)
@@ -133,7 +129,7 @@ fn lowest_unconfirmed(
   high: Int,
 ) -> Int? {
   require 0 <= high < releases.size
-  proved require are_declared(releases, bases) and are_runs(releases, runs)
+  proved require are_bases(releases, bases, releases.size) and are_runs(releases, runs)
   proved require are_spans(releases, bases, spans)
   claim if result is some(low) { 0 <= low < high and not is_confirmed(releases, low, high) }
   claim every low in 0..(result else high) { is_confirmed(releases, low, high) }
@@ -173,7 +169,7 @@ fn ancestor_at_most(
   from: Int?,
   limit: Size,
 ) -> Int? {
-  proved require are_declared(releases, bases) and are_chains(bases, chains)
+  proved require are_bases(releases, bases, releases.size) and are_chains(bases, chains)
   proved require if from is some(at) { 0 <= at < releases.size }
   claim if result is some(found) { 0 <= found <= limit and found < releases.size }
   claim every other in 0..=limit {
@@ -196,7 +192,7 @@ fn ancestor_at_most(
 }
 
 proof fn a_chain_is_one_past(releases: [Release], bases: [Int?], first: Int, last: Int) {
-  require are_declared(releases, bases), 0 <= first <= last < releases.size
+  require are_bases(releases, bases, releases.size), 0 <= first <= last < releases.size
   require every link in first + 1..=last { bases[link] == link - 1 }
   claim every other in first..=last { descends(releases, last, other) }
   claim every other in 0..=first {

@@ -1,6 +1,7 @@
 // Works out which fixes a release does without on purpose.
 import ./contents { contains }
-import ./history { History, descends }
+import ./history { History }
+import ./lineage { descends }
 import ./missing
 import ./mistakes
 
