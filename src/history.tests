@@ -1,5 +1,6 @@
 import sim
 import tasks
+import ./versions { Versions }
 
 // Lists the releases in order, each as LABEL<BASE, or says why they're refused.
 fn links(rows: [Str]) -> Text {

@@ -1,4 +1,39 @@
-// What the numbers in two labels say about their order.
+// What labels say by themselves: their style, and whether their numbers settle their order.
+import ./changelog { Release }
+import ./mistakes { out_of_style }
+
+spec fn has_first_digit_at(label: [u8], at: Int) -> Bool {
+  0 <= at < label.size and every index in 0..=at { label[index].is_digit() == (index == at) }
+}
+
+// Two labels have the same text before their first digits, or neither has a digit.
+spec fn share_a_style(one: [u8], other: [u8]) -> Bool {
+  if not one.any(byte => byte.is_digit()) { return not other.any(byte => byte.is_digit()) }
+  any at in 0..one.size {
+    has_first_digit_at(one, at) and has_first_digit_at(other, at) and one[..at] == other[..at]
+  }
+}
+
+// strverscmp puts v1.10 after 2.0, so that upgrade would go unchecked.
+pub spec fn has_one_style(releases: [Release]) -> Bool {
+  every one in releases {
+    every other in releases { share_a_style(one.label, other.label) }
+  }
+}
+
+// This comes before the sort, so that the file's first release sets the style.
+pub fn check_styles(releases: [Release]) {
+  claim succeeds == has_one_style(releases)
+
+  first = releases.first() else return
+  style = style_of(first.label)
+  for release in releases {
+    if style_of(release.label) != style { fail out_of_style(first, release) }
+  }
+}
+
+// Returns the text before the first digit. With no digit it's none, which is a style of its own.
+fn style_of(label: [u8]) -> [u8]? { label[..try label.find_where(byte => byte.is_digit())] }
 
 // Splits a label into runs of digits and runs of other characters.
 pub fn runs_of(label: [u8]) -> List<[u8]> { label.chunks_by(byte => byte.is_digit()) }

@@ -1,12 +1,47 @@
-// Looks for two releases whose order nothing confirms. Releases are in version order here.
+// Refuses two releases whose order nothing confirms. Releases are in version order here.
 import ./changelog { Release }
-import ./history { is_confirmed }
 import ./labels { numbers_settle }
 import ./lineage { are_bases, descends }
+import ./mistakes { out_of_order }
 
-// Comparing every two releases would be slow. So for each release, these say where a span starts
-// that ends just below it, and whose releases all precede it in one way. Whatever follows that
-// release in the same way follows the whole span.
+// Whether their numbers, their dates or what was built on what put the release `low` before `high`.
+spec fn is_confirmed(releases: [Release], low: Int, high: Int) -> Bool {
+  require 0 <= low < releases.size, 0 <= high < releases.size
+
+  numbers_settle(releases[low].label, releases[high].label)
+    or releases[low].stamp.is_before(releases[high].stamp)
+    or descends(releases, high, low)
+}
+
+// strverscmp puts 2.0rc1 after 2.0.0, and 2026.1 after 2026.02, so those upgrades would go
+// unchecked. Its order only counts where something else confirms it.
+pub spec fn is_order_confirmed(releases: [Release]) -> Bool {
+  every high in 0..releases.size {
+    every low in 0..high { is_confirmed(releases, low, high) }
+  }
+}
+
+pub fn check_order(releases: [Release], bases: [Int?]) {
+  proved require are_bases(releases, bases, releases.size)
+  claim succeeds == is_order_confirmed(releases)
+
+  if find_unconfirmed(releases, bases) is some((low, high)) {
+    fail out_of_order(releases[low], releases[high])
+  }
+}
+
+// Comparing every two releases would be slow, so they're compared a span at a time. A release's
+// span is a stretch of the releases just below it that all precede it in one way. Each list gives,
+// for each release, the position where that span starts, or its own if the span is empty.
+//
+//   position  release                       by_numbers  by_date  by_descent
+//   0         1.0 in January                0           0        0
+//   1         1.1 in March, built on 1.0    0           0        0
+//   2         2.0 in February, on 1.0 too   0           2        2
+//   3         2.0.1 in April, built on 2.0  3           0        2
+//
+// Whatever follows a release in one way follows its span too. So once the numbers put a 3.0 after
+// 2.0, by_numbers[2] says that there's no need to compare it with 1.1 or 1.0.
 data Spans { by_numbers: List<Int>, by_date: List<Int>, by_descent: List<Int> }
 
 spec fn are_runs(releases: [Release], runs: [List<[u8]>]) -> Bool {
@@ -48,9 +83,9 @@ spec fn are_spans(releases: [Release], bases: [Int?], spans: Spans) -> Bool {
 }
 
 // Returns the positions of two releases whose order is unconfirmed, the lower first.
-pub fn find_unconfirmed(releases: [Release], bases: [Int?]) -> (Int, Int)? {
+fn find_unconfirmed(releases: [Release], bases: [Int?]) -> (Int, Int)? {
   proved require are_bases(releases, bases, releases.size)
-  claim (result is none) == history.is_order_confirmed(releases)
+  claim (result is none) == is_order_confirmed(releases)
   claim if result is some((low, high)) {
     0 <= low < high < releases.size and not is_confirmed(releases, low, high)
   }
@@ -143,8 +178,8 @@ fn lowest_unconfirmed(
     }
 
     low = end - 1
-    if labels.is_settled(runs[low], runs[high]) { end = spans.by_numbers[low] }
-    if releases[low].stamp.is_before(releases[high].stamp) { end = min(end, spans.by_date[low]) }
+    if does_precede(releases, runs, :numbers, low, high) { end = spans.by_numbers[low] }
+    if does_precede(releases, runs, :date, low, high) { end = min(end, spans.by_date[low]) }
     if end <= low { continue }
 
     // Tracing a release's past costs the most, so it comes last, and resumes where it left off.
