@@ -1,9 +1,9 @@
 // The releases of a changelog, once they're sorted, linked and found to fit together.
 import ./changelog { Release }
-import ./holdings
 import ./includes
 import ./labels
 import ./lineage
+import ./listing
 import ./order
 import ./sorting { is_in_order }
 import ./versions { Ranking }
@@ -21,7 +21,7 @@ pub type History {
   claim order.is_order_confirmed(@releases)
   claim @brought.size == @releases.size
   claim @is_any_brought or every fixes in @brought { fixes.is_empty() }
-  claim holdings.are_brought(@releases, @bases, @brought)
+  claim listing.are_brought(@releases, @bases, @brought)
 
 pub fn History.new(take releases: List<Release>) -> History {
   proved require releases.all_distinct(release => release.label)

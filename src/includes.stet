@@ -1,7 +1,8 @@
 // Checks the `include` rows, and works out what they bring. Releases are in version order here.
 import ./changelog { Include, Release }
-import ./holdings { Holding, are_brought }
+import ./fix_rules { has_fix, is_brought }
 import ./lineage
+import ./listing { Listing, are_brought }
 import ./mistakes { bad_include }
 
 // Whether a label is that of a lower release, which isn't dated after the release `at`.
@@ -41,9 +42,7 @@ fn brought_to(releases: [Release], bases: [Int?], brought: [Set<Text>], at: Int)
   claim succeeds
     == every include in releases[at].includes { can_include(releases, at, include.label) }
   claim if succeeds {
-    every fix: Text {
-      result.has(fix) == holdings.is_brought(releases, bases, at, fix)
-    }
+    every fix: Text { result.has(fix) == is_brought(releases, at, fix) }
   }
 
   release = releases[at]
@@ -51,22 +50,22 @@ fn brought_to(releases: [Release], bases: [Int?], brought: [Set<Text>], at: Int)
   for index, include in release.includes {
     invariant every fix: Text {
       included.has(fix) == any named in 0..at {
-        holdings.names(release.includes[..index], releases[named])
-          and holdings.holds(releases, bases, named, fix)
+        fix_rules.names(release.includes[..index], releases[named])
+          and has_fix(releases, named, fix)
       }
     }
 
     source = find_named(releases, at, include)
-    included.add_all(holdings.list(releases, bases, brought, source).present)
+    included.add_all(listing.fixes_of(releases, bases, brought, source).present)
   }
 
   // Most releases include nothing, and listing what they inherit would be slow.
   if included.is_empty() { return included }
 
   inherited = if bases[at] is some(base) {
-    holdings.list(releases, bases, brought, base)
+    listing.fixes_of(releases, bases, brought, base)
   } else {
-    Holding {}
+    Listing {}
   }
 
   included.filter(fix => not inherited.present.has(fix) and not inherited.reverted.has(fix))

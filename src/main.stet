@@ -3,7 +3,8 @@ import cli
 import io
 import system
 import ./changelog { Mistake }
-import ./contents { contains }
+import ./contents
+import ./fix_rules { takes_away }
 import ./history { History }
 import ./missing
 import ./report { Report }
@@ -66,11 +67,7 @@ spec fn is_asked_about(history: History, options: Missing, at: Int) -> Bool {
 }
 
 spec fn lacks_a_fix(history: History, at: Int) -> Bool {
-  any fix: Text {
-    any start in 0..at {
-      contains(history, start, fix) and not contains(history, at, fix)
-    }
-  }
+  any fix: Text { takes_away(history.releases, at, fix) }
 }
 
 // Whether an upgrade to a release that's asked about would take a fix away.

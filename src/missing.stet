@@ -1,5 +1,6 @@
 // Finds the upgrades that take a fix away.
-import ./contents { contains }
+import ./contents
+import ./fix_rules { has_fix }
 import ./history { History }
 import ./lineage
 
@@ -11,7 +12,7 @@ pub fn fixes_missing_from(history: History, destination: Int) -> Map<Text, List<
   // No loss goes unreported.
   claim every fix: Text {
     every start in 0..destination {
-      if contains(history, start, fix) and not contains(history, destination, fix) {
+      if has_fix(history.releases, start, fix) and not has_fix(history.releases, destination, fix) {
         result.has(fix)
       }
     }
@@ -19,10 +20,10 @@ pub fn fixes_missing_from(history: History, destination: Int) -> Map<Text, List<
 
   // Each report is true, and names exactly the releases that would lose the fix.
   claim every fix, holders in result {
-    not contains(history, destination, fix)
+    not has_fix(history.releases, destination, fix)
       and holders.has(true)
       and holders.size == destination
-      and every start in 0..destination { holders[start] == contains(history, start, fix) }
+      and every start in 0..destination { holders[start] == has_fix(history.releases, start, fix) }
   }
 
   present = contents.fixes_in(history, destination)
@@ -134,7 +135,7 @@ fn release_before_plan(history: History, at: Int) -> Int? {
 // Whether these are exactly the fixes that some release lower than `end` has.
 pub spec fn are_held_below(history: History, end: Int, fixes: Set<Text>) -> Bool {
   every fix: Text {
-    fixes.has(fix) == any at in 0..end { contains(history, at, fix) }
+    fixes.has(fix) == any at in 0..end { has_fix(history.releases, at, fix) }
   }
 }
 
@@ -157,7 +158,7 @@ pub fn add_applied(history: History, at: Int, edit applied: Set<Text>) {
   // A fix that no lower release has can only come from the release's own row.
   prove every fix: Text {
     if not applied.has(fix) {
-      contains(history, at, fix)
+      has_fix(history.releases, at, fix)
         == (history.releases[at].changes.get(fix) is some(change) and change.action is :fix)
     }
   }
@@ -171,7 +172,8 @@ pub fn add_applied(history: History, at: Int, edit applied: Set<Text>) {
 pub fn holders_below(history: History, end: Int, fix: Str) -> List<Bool> {
   require history.has_release(end)
 
-  claim result.size == end and every at in 0..end { result[at] == contains(history, at, fix) }
+  claim result.size == end
+    and every at in 0..end { result[at] == has_fix(history.releases, at, fix) }
 
   var holders = List.filled(end, false)
   for at in 0..end {

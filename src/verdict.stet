@@ -1,5 +1,5 @@
 // Decides whether a release passes `check`.
-import ./contents { contains, takes_away }
+import ./fix_rules { has_fix, takes_away }
 import ./history { History }
 import ./missing
 import ./waivers { is_waived }
@@ -11,7 +11,7 @@ pub data Verdict {
 
 pub spec fn passes(history: History, at: Int) -> Bool {
   every fix: Text {
-    if takes_away(history, at, fix) { is_waived(history, at, fix) }
+    if takes_away(history.releases, at, fix) { is_waived(history, at, fix) }
   }
 }
 
@@ -40,15 +40,18 @@ pub fn judge(history: History, at: Int) -> Verdict {
   require history.has_release(at)
   claim result.needed.is_empty() == passes(history, at)
   claim every fix: Text {
-    result.needed.has(fix) == (takes_away(history, at, fix) and not is_waived(history, at, fix))
+    result.needed.has(fix)
+      == (takes_away(history.releases, at, fix) and not is_waived(history, at, fix))
   }
 
   claim every fix: Text {
-    result.waived.has(fix) == (takes_away(history, at, fix) and is_waived(history, at, fix))
+    result.waived.has(fix)
+      == (takes_away(history.releases, at, fix) and is_waived(history, at, fix))
   }
 
   claim every fix, holders in result.needed {
-    holders.size == at and every start in 0..at { holders[start] == contains(history, start, fix) }
+    holders.size == at
+      and every start in 0..at { holders[start] == has_fix(history.releases, start, fix) }
   }
 
   var lost = missing.fixes_missing_from(history, at)

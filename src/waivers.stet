@@ -1,5 +1,6 @@
 // Works out which fixes a release does without on purpose.
-import ./contents { contains }
+import ./contents
+import ./fix_rules { has_fix, takes_away }
 import ./history { History }
 import ./lineage { descends }
 import ./missing
@@ -27,7 +28,7 @@ spec fn is_nearest(history: History, at: Int, source: Int, fix: Str) -> Bool {
 
 // Whether a release between the two in version order, on any line, has the fix.
 spec fn is_held_between(history: History, low: Int, high: Int, fix: Str) -> Bool {
-  any between in low + 1..high { contains(history, between, fix) }
+  any between in low + 1..high { has_fix(history.releases, between, fix) }
 }
 
 // Whether a release has a waiver, in it or in what it was built on, that hasn't lapsed.
@@ -40,7 +41,7 @@ pub spec fn is_waived(history: History, at: Int, fix: Str) -> Bool {
 // Nobody loses a fix on the strength of a waiver that's lower than the release they upgrade from.
 pub proof fn a_waiver_is_above_those_it_affects(history: History, start: Int, at: Int, fix: Str) {
   require not has_idle_waiver(history), is_waived(history, at, fix)
-  require start < at, contains(history, start, fix)
+  require start < at, has_fix(history.releases, start, fix)
   claim any source in start + 1..=at { has_waiver_in(history, at, source, fix) }
 }
 
@@ -50,7 +51,7 @@ spec fn is_waiver_of(history: History, at: Int, fix: Str, found: Found) -> Bool 
     and (found.lapsed_by is none
       or found.lapsed_by is some(holder)
         and found.waived_in < holder < at
-        and contains(history, holder, fix))
+        and has_fix(history.releases, holder, fix))
 }
 
 // Returns a release's waivers for some fixes that it lacks, including any that have lapsed.
@@ -128,7 +129,10 @@ fn nearest_waivers(history: History, at: Int) -> Map<Text, Int> {
 
 fn lowest_holder_between(history: History, low: Int, high: Int, fix: Str) -> Int? {
   require history.has_release(high), 0 <= low <= high
-  claim if result is some(holder) { low < holder < high and contains(history, holder, fix) }
+  claim if result is some(holder) {
+    low < holder < high and has_fix(history.releases, holder, fix)
+  }
+
   claim not is_held_between(history, low, result else high, fix)
 
   holders = missing.holders_below(history, high, fix)
@@ -143,7 +147,7 @@ fn lowest_holder_between(history: History, low: Int, high: Int, fix: Str) -> Int
 pub spec fn has_idle_waiver(history: History) -> Bool {
   any at in 0..history.releases.size {
     any fix: Text {
-      waives(history, at, fix) and not contents.takes_away(history, at, fix)
+      waives(history, at, fix) and not takes_away(history.releases, at, fix)
     }
   }
 }
@@ -156,7 +160,7 @@ pub fn check_waivers(history: History) {
   var applied = Set<Text>()
   for at, release in history.releases {
     for fix, waiver in release.waivers {
-      is_present = contents.has_fix(history, at, fix)
+      is_present = contents.does_have_fix(history, at, fix)
       if is_present or not applied.has(fix) {
         fail mistakes.idle_waiver(release, fix, waiver, is_present)
       }
