@@ -1,10 +1,9 @@
-// Works out which fixes a release has, and refuses a revert that has nothing to undo.
+// Works out which fixes a release has.
 import ./changelog { Action, Release }
-import ./fix_rules { applies, has_fix, has_row, is_idle_revert, receives }
+import ./fix_rules { applies, has_fix, has_row }
 import ./history { History }
 import ./lineage { descends }
 import ./listing
-import ./mistakes
 
 // Returns a release's fixes, with the most recently applied first.
 pub fn fixes_in(history: History, at: Int) -> Set<Text> {
@@ -62,38 +61,66 @@ pub fn last_mention(history: History, at: Int, fix: Str) -> Int? {
   current
 }
 
-pub spec fn has_idle_revert(history: History) -> Bool {
-  any at in 0..history.releases.size {
-    any fix: Text { is_idle_revert(history.releases, at, fix) }
-  }
-}
-
-// Refuses a revert that has nothing to undo. Its id is probably misspelled, and the fix that it
-// meant would go on being counted.
-pub fn check_reverts(history: History) {
-  claim fails == has_idle_revert(history)
-
-  for at, release in history.releases {
-    for fix, change in release.changes {
-      if change.action is :revert and not does_receive(history, at, fix) {
-        fail mistakes.idle_revert(release, fix, change)
-      }
-    }
-  }
-}
-
-fn does_receive(history: History, at: Int, fix: Str) -> Bool {
-  require history.has_release(at)
-  claim result == receives(history.releases, at, fix)
-
-  history.brought[at].has(fix)
-    or history.bases[at] is some(base) and does_have_fix(history, base, fix)
-}
-
 pub fn does_have_fix(history: History, at: Int, fix: Str) -> Bool {
   require history.has_release(at)
   claim result == has_fix(history.releases, at, fix)
 
   found = last_mention(history, at, fix) else return false
   history.releases[found].changes.get(fix)?.action != Action.revert
+}
+
+// Whether these are exactly the fixes that some release lower than `end` has.
+pub spec fn are_fixes_below(history: History, end: Int, fixes: Set<Text>) -> Bool {
+  every fix: Text {
+    fixes.has(fix) == any at in 0..end { has_fix(history.releases, at, fix) }
+  }
+}
+
+// Returns the fixes that any release below `end` has.
+pub fn fixes_below(history: History, end: Int) -> Set<Text> {
+  require history.has_release(end)
+  claim are_fixes_below(history, end, result)
+
+  var fixes = Set<Text>()
+  for at in 0..end { add_fixes_of(history, at, edit fixes) }
+
+  fixes
+}
+
+// Adds a release's fixes to those of all the lower releases, which have any that it includes.
+pub fn add_fixes_of(history: History, at: Int, edit fixes: Set<Text>) {
+  require history.has_release(at)
+  proved require are_fixes_below(history, at, fixes)
+  claim are_fixes_below(history, at + 1, fixes)
+
+  // A fix that no lower release has can only come from the release's own row.
+  prove every fix: Text {
+    if not fixes.has(fix) {
+      has_fix(history.releases, at, fix) == has_row(history.releases[at], :fix, fix)
+    }
+  }
+
+  for fix, change in history.releases[at].changes {
+    if change.action is :fix { fixes.add(fix) }
+  }
+}
+
+// Says of each release below `end` whether it has a fix. One pass is enough, since a base comes
+// before whatever is built on it.
+pub fn holders_below(history: History, end: Int, fix: Str) -> List<Bool> {
+  require history.has_release(end)
+  claim result.size == end
+    and every at in 0..end { result[at] == has_fix(history.releases, at, fix) }
+
+  var holders = List.filled(end, false)
+  for at in 0..end {
+    holders[at] = if history.releases[at].changes.get(fix) is some(change) {
+      change.action is :fix
+    } else {
+      history.bases[at] is some(base) and holders[base]
+        or history.is_any_brought and history.brought[at].has(fix)
+    }
+  }
+
+  holders
 }

@@ -3,11 +3,11 @@ import cli
 import io
 import system
 import ./changelog { Mistake }
-import ./contents
 import ./fix_rules { takes_away }
 import ./history { History }
 import ./missing
 import ./report { Report }
+import ./reverts
 import ./verdict
 import ./waivers
 
@@ -41,12 +41,12 @@ const exit_closed_pipe: u8 = 141  // What a shell reports for SIGPIPE, as after 
 
 fn load(path: Path) -> History {
   claim if succeeds {
-    not contents.has_idle_revert(result) and not waivers.has_idle_waiver(result)
+    not reverts.has_idle_revert(result) and not waivers.has_idle_waiver(result)
   }
 
   history = History.new(changelog.parse(io.read_text(path)))
   if history.releases.is_empty() { fail Refusal { message: "the changelog has no releases" } }
-  contents.check_reverts(history)
+  reverts.check_reverts(history)
   waivers.check_waivers(history)
   history
 }

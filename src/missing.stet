@@ -28,8 +28,10 @@ pub fn fixes_missing_from(history: History, destination: Int) -> Map<Text, List<
 
   present = contents.fixes_in(history, destination)
   var missing = Map<Text, List<Bool>>()
-  for fix in applied_below(history, destination) {
-    if not present.has(fix) { missing[fix] = holders_below(history, destination, fix) }
+  for fix in contents.fixes_below(history, destination) {
+    if not present.has(fix) {
+      missing[fix] = contents.holders_below(history, destination, fix)
+    }
   }
 
   missing
@@ -130,60 +132,4 @@ fn release_before_plan(history: History, at: Int) -> Int? {
   base = try history.bases[at]
   is_in_line = history.releases[base].line.name == release.line.name
   if release.stamp is :unreleased and is_in_line { base } else { none }
-}
-
-// Whether these are exactly the fixes that some release lower than `end` has.
-pub spec fn are_held_below(history: History, end: Int, fixes: Set<Text>) -> Bool {
-  every fix: Text {
-    fixes.has(fix) == any at in 0..end { has_fix(history.releases, at, fix) }
-  }
-}
-
-fn applied_below(history: History, end: Int) -> Set<Text> {
-  require history.has_release(end)
-  claim are_held_below(history, end, result)
-
-  var applied = Set<Text>()
-  for at in 0..end { add_applied(history, at, edit applied) }
-
-  applied
-}
-
-// Adds a release's fixes to those of all the lower releases, which have any that it includes.
-pub fn add_applied(history: History, at: Int, edit applied: Set<Text>) {
-  require history.has_release(at)
-  proved require are_held_below(history, at, applied)
-  claim are_held_below(history, at + 1, applied)
-
-  // A fix that no lower release has can only come from the release's own row.
-  prove every fix: Text {
-    if not applied.has(fix) {
-      has_fix(history.releases, at, fix)
-        == (history.releases[at].changes.get(fix) is some(change) and change.action is :fix)
-    }
-  }
-
-  for fix, change in history.releases[at].changes {
-    if change.action is :fix { applied.add(fix) }
-  }
-}
-
-// One pass is enough, since a base comes before whatever is built on it.
-pub fn holders_below(history: History, end: Int, fix: Str) -> List<Bool> {
-  require history.has_release(end)
-
-  claim result.size == end
-    and every at in 0..end { result[at] == has_fix(history.releases, at, fix) }
-
-  var holders = List.filled(end, false)
-  for at in 0..end {
-    holders[at] = if history.releases[at].changes.get(fix) is some(change) {
-      change.action is :fix
-    } else {
-      history.bases[at] is some(base) and holders[base]
-        or history.is_any_brought and history.brought[at].has(fix)
-    }
-  }
-
-  holders
 }

@@ -3,7 +3,6 @@ import ./contents
 import ./fix_rules { has_fix, takes_away }
 import ./history { History }
 import ./lineage { descends }
-import ./missing
 import ./mistakes
 
 spec fn waives(history: History, at: Int, fix: Str) -> Bool {
@@ -27,14 +26,14 @@ spec fn is_nearest(history: History, at: Int, source: Int, fix: Str) -> Bool {
 }
 
 // Whether a release between the two in version order, on any line, has the fix.
-spec fn is_held_between(history: History, low: Int, high: Int, fix: Str) -> Bool {
+spec fn has_fix_between(history: History, low: Int, high: Int, fix: Str) -> Bool {
   any between in low + 1..high { has_fix(history.releases, between, fix) }
 }
 
 // Whether a release has a waiver, in it or in what it was built on, that hasn't lapsed.
 pub spec fn is_waived(history: History, at: Int, fix: Str) -> Bool {
   any source in 0..=at {
-    has_waiver_in(history, at, source, fix) and not is_held_between(history, source, at, fix)
+    has_waiver_in(history, at, source, fix) and not has_fix_between(history, source, at, fix)
   }
 }
 
@@ -47,7 +46,7 @@ pub proof fn a_waiver_is_above_those_it_affects(history: History, start: Int, at
 
 spec fn is_waiver_of(history: History, at: Int, fix: Str, found: Found) -> Bool {
   is_nearest(history, at, found.waived_in, fix)
-    and not is_held_between(history, found.waived_in, found.lapsed_by else at, fix)
+    and not has_fix_between(history, found.waived_in, found.lapsed_by else at, fix)
     and (found.lapsed_by is none
       or found.lapsed_by is some(holder)
         and found.waived_in < holder < at
@@ -133,9 +132,9 @@ fn lowest_holder_between(history: History, low: Int, high: Int, fix: Str) -> Int
     low < holder < high and has_fix(history.releases, holder, fix)
   }
 
-  claim not is_held_between(history, low, result else high, fix)
+  claim not has_fix_between(history, low, result else high, fix)
 
-  holders = missing.holders_below(history, high, fix)
+  holders = contents.holders_below(history, high, fix)
   for between in low + 1..high {
     if holders[between] { return between }
   }
@@ -157,15 +156,15 @@ pub spec fn has_idle_waiver(history: History) -> Bool {
 pub fn check_waivers(history: History) {
   claim fails == has_idle_waiver(history)
 
-  var applied = Set<Text>()
+  var lower_fixes = Set<Text>()
   for at, release in history.releases {
     for fix, waiver in release.waivers {
       is_present = contents.does_have_fix(history, at, fix)
-      if is_present or not applied.has(fix) {
+      if is_present or not lower_fixes.has(fix) {
         fail mistakes.idle_waiver(release, fix, waiver, is_present)
       }
     }
 
-    missing.add_applied(history, at, edit applied)
+    contents.add_fixes_of(history, at, edit lower_fixes)
   }
 }
