@@ -8,6 +8,7 @@ import ./history { History }
 import ./missing
 import ./report { Report }
 import ./reverts
+import ./selection { Refusal, find_release }
 import ./verdict
 import ./waivers
 
@@ -33,8 +34,6 @@ Check is cli.Cli { releases as "RELEASE" }
 Missing is cli.Cli { releases as "RELEASE" }
 Options is cli.Cli { file as "CHANGELOG", command as "COMMAND" }
 
-type Refusal { message: Text }
-
 const exit_fixes_missing: u8 = 1
 const exit_trouble: u8 = 2
 const exit_closed_pipe: u8 = 141  // What a shell reports for SIGPIPE, as after `| head`.
@@ -51,120 +50,62 @@ fn load(path: Path) -> History {
   history
 }
 
-fn find_release(history: History, label: Str) -> Int {
-  claim succeeds == history.releases.any(release => release.label == label)
-  claim if succeeds {
-    history.has_release(result) and history.releases[result].label == label
-  }
+// What's asked of each chosen release: whether it's missing any fix, or needs one to pass `check`.
+type Question = is_missing_fixes | needs_fixes
 
-  history.find(label) else fail Refusal { message: "the changelog has no release {label}" }
-}
-
-spec fn is_asked_about(history: History, options: Missing, at: Int) -> Bool {
-  if options.all { return history.has_release(at) }
-  if options.releases.is_empty() { return missing.is_current_or_planned(history, at) }
-  any label in options.releases { history.find(label) == at }
-}
-
-spec fn lacks_a_fix(history: History, at: Int) -> Bool {
-  any fix: Text { takes_away(history.releases, at, fix) }
-}
-
-// Whether an upgrade to a release that's asked about would take a fix away.
-spec fn has_harmful_upgrade(history: History, options: Missing) -> Bool {
-  any at in 0..history.releases.size {
-    is_asked_about(history, options, at) and lacks_a_fix(history, at)
+spec fn is_finding(history: History, question: Question, at: Int) -> Bool {
+  match question {
+    :is_missing_fixes => any fix: Text { takes_away(history.releases, at, fix) }
+    :needs_fixes => not verdict.passes(history, at)
   }
 }
 
-fn destinations(history: History, options: Missing) -> List<Int> {
-  claim succeeds == every label in options.releases { history.find(label) is not none }
-  claim if succeeds {
-    every at: Int { result.has(at) == is_asked_about(history, options, at) }
-  }
+// Returns the text for one release, and whether it's a finding.
+fn answer(history: History, report: Report, question: Question, at: Int) -> (Text, Bool) {
+  require history.has_release(at)
+  claim result.1 == is_finding(history, question, at)
 
-  if options.all { return List.filled_by(history.releases.size, at => at) }
-  if options.releases.is_empty() { return missing.current_and_planned(history) }
-  options.releases.map(label => find_release(history, label))
-}
-
-// Returns whether any fix is missing.
-fn print_missing(history: History, report: Report, options: Missing) -> Bool {
-  claim if succeeds { result == has_harmful_upgrade(history, options) }
-
-  asked = destinations(history, options)
-  var is_any_missing = false
-  for index, destination in asked {
-    invariant is_any_missing == any done in 0..index { lacks_a_fix(history, asked[done]) }
-
-    lost = missing.fixes_missing_from(history, destination)
-    if not lost.is_empty() { is_any_missing = true }
-    gap = if index == 0 { "" } else { "\n" }
-    io.write_stdout(gap + report.missing(destination, lost))
-  }
-
-  is_any_missing
-}
-
-spec fn is_checked(history: History, options: Check, at: Int) -> Bool {
-  if options.releases.is_empty() { return verdict.is_checked_by_default(history, at) }
-  any label in options.releases { history.find(label) == at }
-}
-
-spec fn fails_check(history: History, options: Check) -> Bool {
-  any at in 0..history.releases.size {
-    is_checked(history, options, at) and not verdict.passes(history, at)
-  }
-}
-
-fn releases_to_check(history: History, options: Check) -> List<Int> {
-  claim succeeds
-    == if options.releases.is_empty() {
-      any at in 0..history.releases.size { is_checked(history, options, at) }
-    } else {
-      every label in options.releases { history.find(label) is not none }
+  match question {
+    :is_missing_fixes => {
+      lost = missing.fixes_missing_from(history, at)
+      (report.missing(at, lost), not lost.is_empty())
     }
-
-  // Nobody gets a pass from a check of nothing.
-  claim if succeeds { not result.is_empty() }
-  claim if succeeds {
-    every at: Int { result.has(at) == is_checked(history, options, at) }
+    :needs_fixes => {
+      judged = verdict.judge(history, at)
+      (report.check(at, judged), not judged.needed.is_empty())
+    }
   }
-
-  if not options.releases.is_empty() {
-    return options.releases.map(label => find_release(history, label))
-  }
-
-  newest = verdict.checked_by_default(history)
-  if newest.is_empty() {
-    fail Refusal { message: "every release is on a retired line; name the releases to check" }
-  }
-
-  newest
 }
 
-// Returns whether any fix is needed.
-fn print_check(history: History, report: Report, options: Check) -> Bool {
-  claim if succeeds { result == fails_check(history, options) }
-
-  checked = releases_to_check(history, options)
-  var is_any_needed = false
-  for index, at in checked {
-    invariant is_any_needed == any done in 0..index { not verdict.passes(history, checked[done]) }
-
-    judged = verdict.judge(history, at)
-    if not judged.needed.is_empty() { is_any_needed = true }
-    gap = if index == 0 { "" } else { "\n" }
-    io.write_stdout(gap + report.check(at, judged))
+// Returns the exit code.
+fn print_answers(history: History, report: Report, question: Question, chosen: [Int]) -> u8 {
+  claim if succeeds {
+    result == if any at in chosen { is_finding(history, question, at) } { 1 } else { 0 }
   }
 
-  is_any_needed
+  var is_any_found = false
+  for index, at in chosen {
+    invariant is_any_found == any done in 0..index { is_finding(history, question, chosen[done]) }
+
+    (text, is_found) = answer(history, report, question, at)
+    if is_found { is_any_found = true }
+    gap = if index == 0 { "" } else { "\n" }
+    io.write_stdout(gap + text)
+  }
+
+  if is_any_found { exit_fixes_missing } else { 0 }
 }
 
 spec fn has_finding(history: History, command: Command) -> Bool {
   match command {
-    :missing(which) => has_harmful_upgrade(history, which)
-    :check(which) => fails_check(history, which)
+    :missing(which) => any at in 0..history.releases.size {
+      selection.is_chosen_for_missing(history, which.releases, which.all, at)
+        and is_finding(history, :is_missing_fixes, at)
+    }
+    :check(which) => any at in 0..history.releases.size {
+      selection.is_chosen_for_check(history, which.releases, at)
+        and is_finding(history, :needs_fixes, at)
+    }
     :notes(_, _) | :fixes(_) => false
   }
 }
@@ -180,8 +121,14 @@ fn run(options: Options) -> u8 {
   history = load(options.file.path())
   report = Report.new(history)
   match options.command {
-    :missing(which) => if print_missing(history, report, which) { return exit_fixes_missing }
-    :check(which) => if print_check(history, report, which) { return exit_fixes_missing }
+    :missing(which) => {
+      chosen = selection.for_missing(history, which.releases, which.all)
+      return print_answers(history, report, :is_missing_fixes, chosen)
+    }
+    :check(which) => {
+      chosen = selection.for_check(history, which.releases)
+      return print_answers(history, report, :needs_fixes, chosen)
+    }
     :notes(from, to) => {
       io.write_stdout(report.notes(find_release(history, from), find_release(history, to)))
     }

@@ -15,26 +15,6 @@ pub spec fn passes(history: History, at: Int) -> Bool {
   }
 }
 
-pub spec fn is_checked_by_default(history: History, at: Int) -> Bool {
-  missing.is_newest(history, at) and not history.releases[at].line.is_retired
-}
-
-// Returns the newest release, dated or not, of each line that isn't retired.
-pub fn checked_by_default(history: History) -> List<Int> {
-  claim every at: Int { result.has(at) == is_checked_by_default(history, at) }
-  claim result.is_sorted()
-
-  // No maintained line goes unchecked.
-  claim every release in history.releases {
-    (any at in result { history.releases[at].line.name == release.line.name })
-      or any other in history.releases {
-        other.line.name == release.line.name and other.line.is_retired
-      }
-  }
-
-  missing.newest_of_each_line(history).filter(at => not history.releases[at].line.is_retired)
-}
-
 // Splits the fixes that a release is missing into those that it needs and those that are waived.
 pub fn judge(history: History, at: Int) -> Verdict {
   require history.has_release(at)
