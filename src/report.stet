@@ -30,23 +30,14 @@ pub fn Report.notes(self, start: Int, destination: Int) -> Text {
   for fix in difference.gained { text.add(@fix_row(fix)) }
 
   text.add("\nLoses {count_of_fixes(difference.lost.size)}\n")
-  found = waivers.find(@history, destination, difference.lost.keys())
-  for fix in difference.lost {
-    text.add(@fix_row(fix) + @why_absent_row(destination, fix) + @waived_row(found, fix))
-  }
-
+  @add_losses(edit text, destination, difference.lost.keys(), :in_force)
   text
 }
 
 // `lost` is what `missing.fixes_missing_from` found.
 pub fn Report.missing(self, destination: Int, lost: Map<Text, List<Bool>>) -> Text {
   var text = "{@label(destination)} is missing {count_of_fixes(lost.size)}\n"
-  found = waivers.find(@history, destination, lost.keys())
-  for fix, holders in lost {
-    text.add(@fix_row(fix) + @why_absent_row(destination, fix) + @waived_row(found, fix))
-    text.add(@lost_by_row(holders))
-  }
-
+  @add_losses(edit text, destination, lost.keys(), :in_force, lost)
   text
 }
 
@@ -60,27 +51,64 @@ pub fn Report.check(self, at: Int, verdict: Verdict) -> Text {
   if verdict.needed.is_empty() { return "{@label(at)} passes{waived}.\n" }
 
   var text = "{@label(at)} needs {verdict.needed.size.with_noun("fix", "fixes")}{waived}:\n"
-  found = waivers.find(@history, at, verdict.needed.keys())
-  for fix, holders in verdict.needed {
-    text.add(@fix_row(fix) + @why_absent_row(at, fix) + @lapsed_row(found, fix))
-    text.add(@lost_by_row(holders))
-  }
-
+  @add_losses(edit text, at, verdict.needed.keys(), :lapsed, verdict.needed)
   text
+}
+
+// Which waivers a command shows.
+type WaiverKind = in_force | lapsed
+
+// Adds the rows for some fixes that a release lacks. If `holders` says which lower releases have a
+// fix, those are listed too.
+fn Report.add_losses(
+  self,
+  edit text: Text,
+  at: Int,
+  fixes: [Text],
+  shown: WaiverKind,
+  holders: Map<Text, List<Bool>> = Map(),
+) {
+  found = waivers.find(@history, at, fixes)
+  for fix in fixes {
+    text.add(@fix_row(fix) + @why_absent_row(at, fix))
+    if found.get(fix) is some(waiver) { text.add(@waiver_row(fix, waiver, shown)) }
+    if holders.get(fix) is some(chosen) {
+      text.add("    lost by upgrading from {@list_releases(chosen)}\n")
+    }
+  }
+}
+
+fn Report.why_absent_row(self, at: Int, fix: Str) -> Text {
+  reverter =
+    contents.last_mention(@history, at, fix) else return "    never carried into {@label(at)}\n"
+  note = @history.releases[reverter].changes[fix].note
+  reason = if note.is_empty() { "" } else { ": {note}" }
+  "    reverted in {@label(reverter)}{reason}\n"
+}
+
+// It's empty unless the waiver is of the kind that's shown.
+fn Report.waiver_row(self, fix: Str, waiver: waivers.Found, shown: WaiverKind) -> Text {
+  release = @history.releases[waiver.waived_in]
+  match (shown, waiver.lapsed_by) {
+    (:in_force, none) => "    waived in {release.label}: {release.waivers[fix].reason}\n"
+    (:lapsed, some(holder)) =>
+      "    waiver in {release.label} lapsed: {@label(holder)} has the fix\n"
+    else => ""
+  }
 }
 
 // Consecutive releases of one line.
 data Run { first: Int, last: Int }
 
-// What a reader takes "FIRST through LAST (line NAME)" to include.
-spec fn includes(history: History, run: Run, at: Int) -> Bool {
+// What a reader takes "FIRST through LAST (line NAME)" to cover.
+spec fn covers(history: History, run: Run, at: Int) -> Bool {
   0 <= run.first <= at <= run.last < history.releases.size
     and history.releases[at].line.name == history.releases[run.first].line.name
 }
 
 spec fn is_all_chosen(history: History, run: Run, chosen: [Bool]) -> Bool {
-  includes(history, run, run.last) and run.last < chosen.size and every at in 0..chosen.size {
-    if includes(history, run, at) { chosen[at] }
+  covers(history, run, run.last) and run.last < chosen.size and every at in 0..chosen.size {
+    if covers(history, run, at) { chosen[at] }
   }
 }
 
@@ -95,7 +123,7 @@ fn Report.runs(self, chosen: [Bool]) -> List<Run> {
   // Shortening the list neither drops a release nor takes one in.
   claim every at in 0..chosen.size {
     if chosen[at] {
-      any run in result { includes(@history, run, at) }
+      any run in result { covers(@history, run, at) }
     }
   }
 
@@ -110,7 +138,7 @@ fn Report.runs(self, chosen: [Bool]) -> List<Run> {
 
     invariant every done in 0..at {
       if chosen[done] {
-        any run in runs { includes(@history, run, done) }
+        any run in runs { covers(@history, run, done) }
       }
     }
 
@@ -137,33 +165,6 @@ fn Report.label(self, at: Int) -> Str { @history.releases[at].label }
 
 fn Report.fix_row(self, fix: Str) -> Text {
   if @descriptions.get(fix) is some(description) { "  {fix}  {description}\n" } else { "  {fix}\n" }
-}
-
-fn Report.why_absent_row(self, at: Int, fix: Str) -> Text {
-  reverter =
-    contents.last_mention(@history, at, fix) else return "    never carried into {@label(at)}\n"
-  note = @history.releases[reverter].changes[fix].note
-  reason = if note.is_empty() { "" } else { ": {note}" }
-  "    reverted in {@label(reverter)}{reason}\n"
-}
-
-// It's empty unless the fix has a waiver that hasn't lapsed.
-fn Report.waived_row(self, found: Map<Text, waivers.Found>, fix: Str) -> Text {
-  waiver = found.get(fix) else return ""
-  if waiver.lapsed_by is not none { return "" }
-  release = @history.releases[waiver.waived_in]
-  "    waived in {release.label}: {release.waivers[fix].reason}\n"
-}
-
-// It's empty unless the fix has a waiver that has lapsed.
-fn Report.lapsed_row(self, found: Map<Text, waivers.Found>, fix: Str) -> Text {
-  waiver = found.get(fix) else return ""
-  holder = waiver.lapsed_by else return ""
-  "    waiver in {@label(waiver.waived_in)} lapsed: {@label(holder)} has the fix\n"
-}
-
-fn Report.lost_by_row(self, holders: [Bool]) -> Text {
-  "    lost by upgrading from {@list_releases(holders)}\n"
 }
 
 // Ends a heading, with a colon if a list follows.
