@@ -30,14 +30,15 @@ pub fn Report.notes(self, start: Int, destination: Int) -> Text {
   for fix in difference.gained { text.add(@fix_row(fix)) }
 
   text.add("\nLoses {count_of_fixes(difference.lost.size)}\n")
-  @add_losses(edit text, destination, difference.lost.keys(), :in_force)
+  found = waivers.find(@history, destination, difference.lost.keys())
+  for fix in difference.lost { @add_loss(edit text, destination, fix, found, :in_force) }
   text
 }
 
 // `lost` is what `missing.fixes_missing_from` found.
 pub fn Report.missing(self, destination: Int, lost: Map<Text, List<Bool>>) -> Text {
   var text = "{@label(destination)} is missing {count_of_fixes(lost.size)}\n"
-  @add_losses(edit text, destination, lost.keys(), :in_force, lost)
+  @add_missing(edit text, destination, lost, :in_force)
   text
 }
 
@@ -51,31 +52,40 @@ pub fn Report.check(self, at: Int, verdict: Verdict) -> Text {
   if verdict.needed.is_empty() { return "{@label(at)} passes{waived}.\n" }
 
   var text = "{@label(at)} needs {verdict.needed.size.with_noun("fix", "fixes")}{waived}:\n"
-  @add_losses(edit text, at, verdict.needed.keys(), :lapsed, verdict.needed)
+  @add_missing(edit text, at, verdict.needed, :lapsed)
   text
 }
 
 // Which waivers a command shows.
 type WaiverKind = in_force | lapsed
 
-// Adds the rows for some fixes that a release lacks. If `holders` says which lower releases have a
-// fix, those are listed too.
-fn Report.add_losses(
+// Adds the rows for the fixes that a release is missing, each with the releases that have it.
+fn Report.add_missing(
   self,
   edit text: Text,
   at: Int,
-  fixes: [Text],
+  lost: Map<Text, List<Bool>>,
   shown: WaiverKind,
-  holders: Map<Text, List<Bool>> = Map(),
 ) {
-  found = waivers.find(@history, at, fixes)
-  for fix in fixes {
-    text.add(@fix_row(fix) + @why_absent_row(at, fix))
-    if found.get(fix) is some(waiver) { text.add(@waiver_row(fix, waiver, shown)) }
-    if holders.get(fix) is some(chosen) {
-      text.add("    lost by upgrading from {@list_releases(chosen)}\n")
-    }
+  found = waivers.find(@history, at, lost.keys())
+  for fix, holders in lost {
+    @add_loss(edit text, at, fix, found, shown)
+    text.add("    lost by upgrading from {@list_releases(holders)}\n")
   }
+}
+
+// Adds the rows that name a fix, and say why a release lacks it.
+fn Report.add_loss(
+  self,
+  edit text: Text,
+  at: Int,
+  fix: Str,
+  found: Map<Text, waivers.Found>,
+  shown: WaiverKind,
+) {
+  text.add(@fix_row(fix))
+  text.add(@why_absent_row(at, fix))
+  if found.get(fix) is some(waiver) { text.add(@waiver_row(fix, waiver, shown)) }
 }
 
 fn Report.why_absent_row(self, at: Int, fix: Str) -> Text {
