@@ -1,6 +1,7 @@
 import tasks
 import unicode
 import ./example
+import ./helpers { refusal }
 
 test "every kind of row is read" {
   [first, second] = parse("""
@@ -66,11 +67,6 @@ test "names and notes are kept exactly, however alike they are" {
   expect second.line.name == other and second.label == other and second.line.branch_point == one
   expect first.changes.keys() == [one, other]
   expect first.changes.all((fix, change) => change.note == "See {fix}")
-}
-
-fn refusal(text: Str) -> Text {
-  _ = parse(text) catch mistake { return "{mistake.line_number}: {mistake.message}" }
-  "accepted"
 }
 
 test "a malformed row is refused" {

@@ -1,5 +1,5 @@
 import ./example
-import ./reverts { check_reverts }
+import ./helpers
 
 fn fixes(label: Str) -> List<Text> { fixes_in(example.load(), example.at(label)).keys() }
 
@@ -25,10 +25,10 @@ test "the last mention of a fix is the nearest in the release's own past" {
 
 // Lists the fixes of a release 3.1, which is built on one of the example's and has these rows.
 fn fixes_with(rows: [Str], base: Str = "3.0") -> Text {
-  text = "{example.text()}line next from {base}\nrelease 3.1 2026-11-01\n" + rows.join("\n")
-  history = History.new(changelog.parse(text))
-  check_reverts(history) catch mistake { return mistake.message }
-  fixes_in(history, history.find("3.1") else panic("it was just added")).keys().join(" ")
+  text = example.with_rows(["line next from {base}", "release 3.1 2026-11-01", rows.join("\n")])
+  helpers.answer_or_refusal(text, history => {
+    fixes_in(history, helpers.position(history, "3.1")).keys().join(" ")
+  })
 }
 
 test "an include leaves a reverted fix out, and an inherited one in its place" {
@@ -63,5 +63,5 @@ test "a fix that an include doesn't bring can't be reverted" {
   // 1.10 lacks #31, and 2.1's revert already keeps #15 out.
   fix = each("#31", "#15")
   expect fixes_with(["include 1.10", "revert {fix}"])
-    == "3.1 reverts {fix}, but wasn't built on a release that has it, and no include brings it"
+    == "29: 3.1 reverts {fix}, but wasn't built on a release that has it, and no include brings it"
 }

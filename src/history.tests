@@ -1,21 +1,7 @@
 import sim
 import tasks
+import ./helpers { links }
 import ./versions { Versions }
-
-// Lists the releases in order, each as LABEL<BASE, or says why they're refused.
-fn links(rows: [Str]) -> Text {
-  history = History.new(changelog.parse(rows.join("\n"))) catch mistake {
-    return "{mistake.line_number}: {mistake.message}"
-  }
-
-  var found = List<Text>()
-  for at, release in history.releases {
-    base = if history.bases[at] is some(index) { "<{history.releases[index].label}" } else { "" }
-    found.push("{release.label}{base}")
-  }
-
-  found.join(" ")
-}
 
 test "a line's releases are linked in version order, however they're listed" {
   rows = ["line a", "release 1.10 2026-03-01", "release 1.2 2026-01-01", "release 1.9 2026-02-01"]

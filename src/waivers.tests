@@ -1,47 +1,39 @@
-import ./changelog
-import ./example
-
-// The rows follow the example's, starting at line 26, in 3.0.
-fn example_with(rows: [Str]) -> History {
-  History.new(changelog.parse(example.text() + rows.join("\n")))
-}
-
-fn refusal(rows: [Str]) -> Text {
-  check_waivers(example_with(rows)) catch mistake {
-    return "{mistake.line_number}: {mistake.message}"
-  }
-
-  "accepted"
-}
+import ./example { with_rows }
+import ./helpers { refusal }
 
 test "a release may waive a fix that was never carried, or that it or its past reverted" {
-  expect refusal(["waive #31 Why", "waive #15 Why", "waive #12 Why", "revert #12"]) == "accepted"
+  expect refusal(with_rows(["waive #31 Why", "waive #15 Why", "waive #12 Why", "revert #12"]))
+    == "accepted"
 }
 
 test "a fix may be waived again" {
-  expect refusal(["waive #31 Why", "release 3.1 unreleased", "waive #31 Why"]) == "accepted"
+  expect refusal(with_rows(["waive #31 Why", "release 3.1 unreleased", "waive #31 Why"]))
+    == "accepted"
 }
 
 test "a release can't waive a fix that it has" {
-  expect refusal(["waive #12 Why"]) == "26: 3.0 waives #12, but has that fix"
+  expect refusal(with_rows(["waive #12 Why"])) == "26: 3.0 waives #12, but has that fix"
 }
 
 test "a release can't waive a fix that it includes, unless it reverts it" {
-  expect refusal(["waive #31 Why", "include 1.11"]) == "26: 3.0 waives #31, but has that fix"
-  expect refusal(["waive #12 Why", "include 1.11", "revert #12"]) == "accepted"
+  expect refusal(with_rows(["waive #31 Why", "include 1.11"]))
+    == "26: 3.0 waives #31, but has that fix"
+  expect refusal(with_rows(["waive #12 Why", "include 1.11", "revert #12"])) == "accepted"
 }
 
 test "some lower release has to have a waived fix, even if it's only planned" {
   unknown = "26: 3.0 waives #50, but no lower release has that fix"
-  expect refusal(["waive #50 Why"]) == unknown
-  expect refusal(["waive #50 Why", "line b", "release 4.0 2026-01-01", "fix #50"]) == unknown
-  expect refusal(["waive #50 Why", "line b", "release 2.5 unreleased", "fix #50"]) == "accepted"
+  expect refusal(with_rows(["waive #50 Why"])) == unknown
+  expect refusal(with_rows(["waive #50 Why", "line b", "release 4.0 2026-01-01", "fix #50"]))
+    == unknown
+  expect refusal(with_rows(["waive #50 Why", "line b", "release 2.5 unreleased", "fix #50"]))
+    == "accepted"
 }
 
 // Describes 3.9's waiver for #31, which 3.0 waives.
 fn waiver_after(rows: [Str]) -> Text {
-  history = example_with(["waive #31 Why", rows.join("\n")])
-  at = history.find("3.9") else panic("the rows have that release")
+  history = helpers.load(with_rows(["waive #31 Why", rows.join("\n")]))
+  at = helpers.position(history, "3.9")
   found = find(history, at, ["#31"]).get("#31") else return "none"
   lapse = if found.lapsed_by is some(holder) {
     ", lapsed by {history.releases[holder].label}"
