@@ -1,5 +1,10 @@
 #!/bin/sh
-# Runs each command of the built program, $PROGRAM, on 20,000 releases with a fix in each.
+# Runs the built program, $PROGRAM, on five changelogs of about 20,000 releases each:
+#   1. ten lines that branch from each other, for every command but `check`
+#   2. patches whose order with their base is confirmed only by being built on it
+#   3. code names, whose order is confirmed only by dates or by what was built on what
+#   4. a thousand waivers, one of which has lapsed
+#   5. ten unrelated lines that get each other's fixes by `include` rows
 set -eu
 
 # Each line branches from the last release but one of the line before, and so misses one more fix.
@@ -25,7 +30,7 @@ code=0
 [ "$code" = 1 ]
 grep -qx '10.2000 is missing 9 fixes:' out
 
-# Every label adds a suffix to 2.0 and shares its day, so each has to be traced back to it.
+# Neither numbers nor dates put these patches after 2.0, so each has to be traced back to it.
 awk 'BEGIN {
   print "line main\nrelease 2.0 2026-01-01\nline patches from 2.0"
   for (n = 1; n <= 20000; n++) {
@@ -37,8 +42,8 @@ awk 'BEGIN {
 "$PROGRAM" log missing > out
 grep -qx '2.0.20000 is missing no fixes.' out
 
-# Numbers settle the order of no two code names. Half are dated in turn, and the rest share a day, each
-# on a line from the one before.
+# Numbers settle the order of no two code names. Half are dated in turn, and the rest share a day,
+# each on a line from the one before.
 awk 'function name(n) {
   return sprintf("%c%c%c%c", 97 + int(n / 17576), 97 + int(n / 676) % 26, 97 + int(n / 26) % 26, 97 + n % 26)
 }
