@@ -60,6 +60,20 @@ test "a plan doesn't hide what users lose today" with scenarios {
     == printed("{today.stdout}\n3.1 is missing no fixes.", exit_code: 1)
 }
 
+test "a release that's dated in the future counts as released" with scenarios {
+  log = """
+    line 1.x
+    release 1.0 2026-01-01
+    release 1.1 2026-03-01
+    fix #1 Crash on load
+    line 2.x from 1.0
+    release 2.0 2026-02-01
+    release 2.1 2099-01-01
+    fix #1
+    """
+  expect run_on(log, "missing") == printed("1.1 is missing no fixes.\n\n2.1 is missing no fixes.")
+}
+
 test "carrying the fixes forward clears the report, but not the older releases" with scenarios {
   log = example.text() + "release 3.1 2026-11-01\nfix #15\nfix #31"
   expect run_on(log, "missing").exit_code == 0
