@@ -31,7 +31,7 @@
   character is shown as U+FFFD.
 - A comment's leading `#` signs end at the first other character, so `## release 2.1 unreleased` is a
   commented-out release, and `# # release 2.1 unreleased` isn't.
-- Times have no zone, and dates in the future are allowed.
+- Times have no zone.
 - A changelog with no releases is refused. A line with no releases yet is ignored.
 - No two lines may share a name.
 - A release may have a `fix` row for a fix that it already inherits.

@@ -1,16 +1,62 @@
 # lost-fixes
 
-Reads a changelog with several maintained release lines, and finds the upgrades that would take away
-a fix that the user already has.
+If you maintain several release lines, it's easy to patch an old one and forget to carry the fix into
+the newest. Your users then lose that fix when they upgrade. lost-fixes reads a changelog of your
+releases and their fixes, and finds those upgrades. It also writes the upgrade notes between any two
+releases.
 
-Build it on Linux with glibc and a C compiler. The program needs the folder that's built beside it.
+## A first check
 
-    stet build -o tmp/lost-fixes
+In this changelog, 2.x branched from 1.0, and 1.1 fixed a crash after that:
+
+    $ cat examples/short.changelog
+    line 1.x
+    release 1.0 2026-01-10
+    release 1.1 2026-06-02
+      fix #7 Crash on an empty archive
+
+    line 2.x from 1.0
+    release 2.0 2026-04-01
+    release 2.1 unreleased
+      fix #9 Long names are cut short
+
+Build the program from the top of this project. You need Stet, a C compiler, and Linux with glibc.
+
+    $ stet build -o tmp/lost-fixes
+
+That also builds the folder `tmp/lost-fixes.foreign`. The program needs that folder beside it, so if
+you move one, move both.
+
+Before you ship 2.1, run `check`:
+
+    $ tmp/lost-fixes examples/short.changelog check
+    1.1 passes.
+
+    2.1 needs 1 fix:
+      #7  Crash on an empty archive
+        never carried into 2.1
+        lost by upgrading from 1.1
+
+It exits with 1, so a release script can stop there. For 2.1 to pass, carry the fix over and say so
+with a `fix #7` row, or [waive](#waivers) it. Before you rely on a pass, read the [limits](#limits).
 
 ## Commands
 
-`missing` checks each line's newest dated release, and its unreleased one, against every lower version.
-To check others, name them, as in `missing 2.0 2.1`, or add `--all`.
+The exit code is 1 if `check` finds a needed fix or `missing` finds anything, 2 for an error, and
+otherwise 0. The examples in this section use [example.changelog](example.changelog), which has three
+release lines.
+
+### check
+
+`check` lists the missing fixes that aren't waived, and only counts the rest. It takes the newest
+release, dated or not, of each line that isn't retired, and it's an error if there's none. To check
+others, even on a retired line, name them, as in `check 2.0 1.11`.
+
+### missing
+
+`missing` lists every fix that a release lacks and a lower version has. A fix that was reverted on
+purpose or waived still counts, since the upgrade takes it away. It takes each line's newest dated
+release, and its unreleased one. To check others, name them, as in `missing 2.0 2.1`, or add `--all`.
 
     $ tmp/lost-fixes example.changelog missing
     1.11 is missing no fixes.
@@ -25,28 +71,7 @@ To check others, name them, as in `missing 2.0 2.1`, or add `--all`.
         never carried into 3.0
         lost by upgrading from 1.11, 2.2
 
-A fix that was reverted on purpose or waived still counts as missing, since the upgrade takes it away.
-There's no limit on a changelog's size, but `missing --all` gets slow at thousands of releases,
-and every command takes seconds at around 10,000 `include` rows.
-
-`check` is for stopping a release. It lists the missing fixes that aren't [waived](#waivers), and only
-counts the rest. It takes the newest release, dated or not, of each line that isn't retired, and it's
-an error if there's none. To check others, even on a retired line, name them, as in `check 2.0 1.11`.
-
-Say that you change the example's `line 1.x` to `line 1.x retired`, and add these rows at its end:
-
-    release 3.1 unreleased
-      waive #15 Slow is better than wrong
-
-Then 3.1 can't ship until it carries or waives #31:
-
-    $ tmp/lost-fixes example.changelog check
-    2.2 passes.
-
-    3.1 needs 1 fix (1 waived):
-      #31  Wrong times on unpacked files
-        never carried into 3.1
-        lost by upgrading from 1.11, 2.2
+### notes
 
 `notes` writes the upgrade notes between any two releases.
 
@@ -60,20 +85,19 @@ Then 3.1 can't ship until it carries or waives #31:
       CVE-2026-1701  Unpacking can write outside the folder
         never carried into 2.0
 
-`fixes` lists what a release contains, newest first.
+### fixes
+
+`fixes` lists the fixes that a release has, newest first.
 
     $ tmp/lost-fixes example.changelog fixes 1.9
     1.9 has 2 fixes:
       #15  Slow listing of large archives
       #12  Crash on an empty archive
 
-The exit code is 1 if `missing` finds anything or `check` finds a needed fix, 2 for an error, and
-otherwise 0.
-
 ## The changelog
 
-It's UTF-8 text, like [example.changelog](example.changelog). Indentation, blank rows and
-[comments](#comments) are ignored.
+A changelog is UTF-8 text, made of these rows. Indentation, blank rows and [comments](#comments) are
+ignored.
 
 | Row | Meaning |
 |-|-|
@@ -87,15 +111,17 @@ It's UTF-8 text, like [example.changelog](example.changelog). Indentation, blank
 | `revert ID [REASON]` | The release above takes a fix out. |
 | `waive ID REASON` | The release above does without a fix on purpose. |
 
+### Ids and descriptions
+
 An ID is one word, and has to be the same wherever that fix appears. Each fix needs its own row, so a
 row is refused if its ID has a comma, or if the next word looks like the ID, as in `revert #15 #16`.
 Two words look alike if each has a digit (0 to 9), and they're equal without their digits and commas.
-
-Otherwise any word is an ID, and later words aren't looked at. So `fix #15 and #16` is only #15, and
-`fix crash on load` and `fix crash on save` are one fix.
+Otherwise any word is an ID.
 
 Every command takes a fix's description from the release with the earliest day that gives one.
 Unreleased is later than any day. Times don't count, and a tie goes to the lowest release.
+
+### The order of labels
 
 Lines and their releases may be listed in any order. Labels are ordered by glibc's `strverscmp`, and
 each release is built on the one before it in its line, or else on the branch point. The changelog is
@@ -122,9 +148,7 @@ Label a pre-release with fewer numbers than its final release, and then a hyphen
 `2.0.0`. These all come after it, and are refused if they came out first: `2.0.0-rc1`, `2.0rc1`, `2.0b1`,
 `2.0.rc1`, `2.0~rc1` and `2.0_rc1`.
 
-This rule has two limits. Dates can happen to confirm a wrong order: if `2026.1` comes out after
-`2026.02`, it counts as the higher version, and the upgrade from it to `2026.02` goes unchecked. And a
-sound order can be refused, as when a `1.0-2` that repackages `1.0` comes out after `1.0.1`.
+### Unreleased releases and retired lines
 
 An unreleased release is later than any date, and two of them have equal times. So a line has one at
 most, and nothing dated is built on one. A retired line can't have one. Unreleased releases, and those
@@ -142,30 +166,38 @@ comment out a release with all its rows. Other comments are ignored.
 
 ### Includes
 
-`include 1.11` gives a release the fixes that 1.11 has, however it came by them, and releases that are
-built on it inherit them. Say that you add these rows at the example's end:
+`include 1.1` gives a release the fixes that 1.1 has, however it came by them, and releases that are
+built on it inherit them.
 
-    release 3.1 unreleased
-      include 1.11
-      fix #41 Empty folders are skipped
+    $ cat examples/includes.changelog
+    line 1.x
+    release 1.0 2026-01-10
+      fix #1 Crash on an empty archive
+      fix #2 Slow listing of large archives
+    release 1.1 2026-06-02
+      fix #3 Wrong times on unpacked files
+
+    line 2.x from 1.0
+    release 2.0 2026-04-01
+      revert #2 It skipped hidden files
+    release 2.1 unreleased
+      include 1.1
+      fix #4 Empty folders are skipped
 
 `fixes` lists the release's own `fix` rows first, then the included fixes that it would otherwise lack,
 and then the inherited ones. Included fixes go by the order of their rows, and within a row as `fixes`
 lists them for the named release.
 
-    $ tmp/lost-fixes example.changelog fixes 3.1
-    3.1 has 6 fixes:
-      #41  Empty folders are skipped
-      #31  Wrong times on unpacked files
-      #40  Links are followed when packing
-      CVE-2026-1701  Unpacking can write outside the folder
-      #20  Long names are cut short
-      #12  Crash on an empty archive
+    $ tmp/lost-fixes examples/includes.changelog fixes 2.1
+    2.1 has 3 fixes:
+      #4  Empty folders are skipped
+      #3  Wrong times on unpacked files
+      #1  Crash on an empty archive
 
-An `include` never undoes a revert, so #15 isn't back here: 2.1 reverted it, and 3.1 is built on 2.1. It
+An `include` never undoes a revert, so #2 isn't back here: 2.0 reverted it, and 2.1 is built on 2.0. It
 takes a `fix` row to put it back.
 
-For "all of 1.11 but this one", add a `revert` row, above or below the `include`. A revert is allowed
+For "all of 1.1 but this one", add a `revert` row, above or below the `include`. A revert is allowed
 exactly if the release would have the fix without that row, whether inherited or included. So one that's
 still reverted in the release's past can't be reverted again.
 
@@ -178,6 +210,26 @@ above, and can't be dated after it. Equal times are fine, and so is the same day
 
 ### Waivers
 
+A `waive` row says that a release does without a fix on purpose, so that `check` doesn't ask for it.
+Here 2.0 carries one of 1.1's fixes, and waives the other:
+
+    $ cat examples/waivers.changelog
+    line 1.x retired
+    release 1.0 2026-01-10
+    release 1.1 2026-06-02
+      fix #7 Crash in the old reader
+      fix #8 Wrong times on unpacked files
+
+    line 2.x from 1.0
+    release 2.0 2026-07-01
+      waive #7 The old reader is gone
+      fix #8
+
+`check` skips the retired line, though it still counts that line's fixes:
+
+    $ tmp/lost-fixes examples/waivers.changelog check
+    2.0 passes (1 waived).
+
 A waiver is refused if it has no reason, if its release has the fix, or if no lower release has it. A
 release may both revert and waive a fix, in either order.
 
@@ -189,14 +241,37 @@ or waive it again.
 `missing` and `notes` show a waiver that holds, as in `waived in 2.1: REASON`. Only `check` shows one
 that has lapsed, as in `waiver in 2.1 lapsed: 2.2 has the fix`.
 
+## Limits
+
+The program knows only what the changelog says, and a lost fix can get past it in these ways:
+
+- A release belongs to the `line` row above it. If it's put under the wrong one, or its own is commented
+  out, it joins that line, and a lost fix can go unreported.
+- An ID is one word, and only the word right after it is checked for being a second ID. So
+  `fix #15 and #16` is only #15, and `fix crash on load` and `fix crash on save` are one fix.
+- A date in the future counts as released, so a plan should say `unreleased`.
+- A waiver doesn't lapse if the fix is later repaired in a release below the waiver's own, as on an
+  older line.
+
+Only a move to a label that's higher by `strverscmp` counts as an upgrade, and the rule that
+[confirms that order](#the-order-of-labels) can err both ways:
+
+- Dates can happen to confirm a wrong order. If `2026.1` comes out after `2026.02`, it counts as the
+  higher version, and the upgrade from it to `2026.02` goes unchecked.
+- A sound order can be refused, as when a `1.0-2` that repackages `1.0` comes out after `1.0.1`.
+
+There's no limit on a changelog's size, but a large one is slow:
+
+- `missing --all` gets slow at thousands of releases, and every command takes seconds at around 10,000
+  `include` rows.
+- Many fixes make it slow sooner. On 10,000 releases with 50,000 fixes, `missing` took about 10 s. With
+  2,280 `include` rows as well, even `fixes` took over 10 s.
+
 ## What's proved
 
-These rules hold for any changelog, with two limits:
-
-- They start from the releases as they were read, and end at the answers that are worked out. Reading
-  the file and printing those answers are [only tested](#whats-only-tested).
-- "Lower" means lower by `strverscmp`, and only a move to a higher label counts as an upgrade. If dates
-  happen to confirm a wrong order, a real upgrade can go unchecked.
+These rules hold for any changelog. They start from the releases as they were read, and end at the
+answers that are worked out. Reading the file and printing those answers are
+[only tested](#whats-only-tested). "Lower" means lower by `strverscmp`, which has its [limits](#limits).
 
 A release's "past" is the release itself and all that it was built on, but not those that it only
 includes.
@@ -265,17 +340,18 @@ the labels' order, assuming that C's answer is right and that `strverscmp` is a 
 
 ## What's only tested
 
-- Reading the file, apart from the rules above on shared labels and retired lines. That covers refusing
-  two ids on a row, a second mention, a waiver with no reason or an `include` without exactly one label,
-  and both rules on comments.
-- That a valid changelog gets an answer, and which mistake a refusal names.
-- Printing: the wording, the order of every list, that each description and reason is shown with its
-  fix, and that each command prints the answer for the releases that you asked about, the right way
-  round.
-- Turning a verdict or an error into the exit code.
-- The C code.
+- Reading the file is only tested, apart from the rules above on shared labels and retired lines. That
+  covers refusing two ids on a row, a second mention, a waiver with no reason or an `include` without
+  exactly one label, and both rules on comments.
+- Only tests show that a valid changelog gets an answer, and which mistake a refusal names.
+- Printing is only tested. That covers the wording, the order of every list, that each description and
+  reason is shown with its fix, and that each command prints the answer for the releases that you asked
+  about, the right way round.
+- So are the C code, and turning a verdict or an error into the exit code.
 
 Four tests compare every command's whole output with an independent model. Their lines interleave, are
 listed in any order, may be retired, and have descriptions, reasons, waivers and includes. In one of
 them the dates may contradict the labels, in another, labels with suffixes or leading zeros may share a
 day, and in a third, releases may be unreleased.
+
+To run the proofs and the tests, use `stet prove --thorough` and `stet test --thorough --scripts`.
