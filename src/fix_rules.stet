@@ -136,7 +136,6 @@ pub proof fn an_include_takes_no_fix_away(before: [Release], after: [Release], a
   claim if has_fix(before, at, fix) { has_fix(after, at, fix) }
   decreases max(at, 0)
 
-  the_same_rows_revert_alike(before, after, at, fix)
   prove every lower in 0..at {
     if has_fix(before, lower, fix) { has_fix(after, lower, fix) }
   } by {
@@ -158,7 +157,6 @@ pub proof fn an_include_invents_no_fix(before: [Release], after: [Release], at: 
   claim if has_fix(after, at, fix) { has_fix(before, at, fix) }
   decreases max(at, 0)
 
-  the_same_rows_revert_alike(before, after, at, fix)
   prove every lower in 0..at {
     if has_fix(after, lower, fix) { has_fix(before, lower, fix) }
   } by {

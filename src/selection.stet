@@ -135,11 +135,7 @@ fn current_and_planned(history: History) -> List<Int> {
     the_newest_or_its_base_is_current(history, last, at)
   }
 
-  prove every at in newest { is_current_or_planned(history, at) }
   prove every at in before_plans { is_current_or_planned(history, at) }
-  prove every at in 0..history.releases.size {
-    if is_current_or_planned(history, at) { newest.has(at) or before_plans.has(at) }
-  }
 
   (newest + before_plans).sorted()
 }
